@@ -1,0 +1,12 @@
+# Notes
+## Open questions about the spec
+- **What unit is the memory limit in?** The spec doesn't say. It counts items here, since a package can't measure an item of its caller's type in bytes.
+- **What is the median of an even number of items?** An ordered type may have no mean, so the caller names the low median, the high one or both.
+- **Where does a NaN rank?** It isn't ordered, so it's refused, and isn't counted.
+
+## Rules that must always hold
+1. An answer is the very item that a full sort would put at that rank, however many duplicates there are.
+2. The bounds that I'm shown are true: my answer is between them.
+3. No pass is wasted. Each one settles every open rank or leaves it fewer candidates, so the rereading ends.
+4. It never holds more items than my memory limit.
+5. A replay with a different number of items is rejected, and costs me nothing that earlier passes found.
