@@ -1,0 +1,34 @@
+// The ways to name a rank before the number of items is known.
+
+pub type Rank =
+  | smallest(Int)       // :smallest(1) is the minimum.
+  | largest(Int)        // :largest(1) is the maximum.
+  | low_median          // The middle item, or the lower of the two middle ones.
+  | high_median         // The middle item, or the higher of the two middle ones.
+  | quantile(Int, Int)  // :quantile(99, 100) is the least item that 99% are at or below.
+
+// Whether some stream has this rank.
+pub fn Rank.is_valid(self) -> Bool {
+  match self {
+    :smallest(n) | :largest(n) => n >= 1
+    :low_median | :high_median => true
+    :quantile(part, whole) => 0 <= part <= whole and whole >= 1
+  }
+}
+
+// Returns the rank's index in a sorted list of `count` items, or none if the list is too short.
+pub fn Rank.position(self, count: Size) -> Size? {
+  require @is_valid()
+
+  if count == 0 { return none }
+  match self {
+    :smallest(n) => if n <= count { n - 1 } else { none }
+    :largest(n) => if n <= count { count - n } else { none }
+    :low_median => (count - 1) / 2
+    :high_median => count / 2
+    :quantile(part, whole) => {
+      covered = count.mul_div(part, whole, :ceiling) else never
+      if covered == 0 { 0 } else { covered - 1 }
+    }
+  }
+}
