@@ -50,3 +50,8 @@ fn append<T: Ordered + Owned>(edit marks: List<Mark<T>>, take item: T, latest: S
 
   marks.push(Mark { item, earliest, latest, copies: 1 })
 }
+
+// Returns the most items that can lie strictly between two marks, of which `low` is the lower.
+pub fn gap<T: Owned>(low: Mark<T>, high: Mark<T>) -> Int {
+  high.latest - (low.earliest + low.copies)
+}

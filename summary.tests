@@ -1,0 +1,42 @@
+import ./helpers { Order, arranged, expect_true_marks }
+
+fn summarize(items: [Int], capacity: Capacity) -> List<Mark<Int>> {
+  var summary = Summary<Int>.new(capacity)
+  for item in items {
+    summary.add(item)
+    expect summary.held() <= capacity
+  }
+
+  summary.into_marks()
+}
+
+fn is_exact(mark: Mark<Int>) -> Bool { mark.earliest == mark.latest }
+
+test "the marks are true, and the two ends are exact" (bytes: List<u8>, spare: u8) {
+  items = bytes.map(byte => Int(byte))
+  marks = summarize(items, 4 + Int(spare) % 8)
+  expect_true_marks(marks, items)
+  expect marks.first()?.item == items.min() and marks.last()?.item == items.max()
+  expect marks.is_empty() or (is_exact(marks[0]) and is_exact(marks[marks.size - 1]))
+}
+
+test "items that just fit are all kept" {
+  marks = summarize(arranged(each(Order.all), 100), 100)
+  expect marks.size == 100 and marks.all(is_exact)
+}
+
+test "a long stream with few different items is kept exactly" {
+  marks = summarize(arranged(each(Order.all), 5000).map(item => item % 10), 20)
+  expect marks.size == 10 and marks.all(mark => is_exact(mark) and mark.copies == 500)
+}
+
+test "the gaps stay small in any order" {
+  order = each(Order.all)
+  items = arranged(order, 20_000)
+  marks = summarize(items, 400)
+  expect_true_marks(marks, items)
+
+  // Two hundred evenly spaced marks would have gaps of 100.
+  limit = if order is :converging { 1500 } else { 250 }
+  for i in 1..marks.size { expect gap(marks[i - 1], marks[i]) <= limit }
+}
