@@ -1,0 +1,23 @@
+// What is known about one rank, and how to read that from a stream's marks.
+
+import ./marks { Mark, gap }
+
+// The answer is greater than `low` and less than `high`. At most `candidates` items are.
+pub data Bracket<T: Owned> { low: T, high: T, candidates: Size }
+
+pub type Progress<T: Owned> = settled(T) | open(Bracket<T>)
+
+// Returns what ascending marks show about the item at `position` in a full sort. Returns none if
+// they neither settle it nor bound it on both sides.
+pub fn locate<T: Owned + Copy>(marks: [Mark<T>], position: Size) -> Progress<T>? {
+  // The marks before `start` are surely below the answer, and those from `end` on are surely above.
+  start = marks.partition_point(mark => mark.latest + mark.copies <= position)
+  end = marks.partition_point(mark => mark.earliest <= position)
+
+  first = try marks.get(start)
+  if first.latest <= position < first.earliest + first.copies { return :settled(first.item) }
+
+  low = try marks.get(start - 1)
+  high = try marks.get(end)
+  :open(Bracket { low: low.item, high: high.item, candidates: gap(low, high) })
+}
