@@ -1,0 +1,40 @@
+import ./helpers { Order, arranged, expect_true_marks }
+import ./progress { Bracket }
+
+fn between(low: Int, high: Int) -> Progress<Int> { :open(Bracket { low, high, candidates: 0 }) }
+
+fn marks_after(take pass: Pass<Int>, items: [Int]) -> List<Mark<Int>> {
+  for item in items { pass.add(item) }
+  expect pass.count == items.size
+  pass.into_marks()
+}
+
+test "only the fences and what's inside a bracket are marked" {
+  items = arranged(each(Order.all), 100)
+  marks = marks_after(Pass.next([between(70, 73), :settled(5), between(71, 75)], 12), items)
+  expect marks.map(mark => mark.item) == [5, 70, 71, 72, 73, 74, 75]
+  expect marks.all(mark => mark.earliest == mark.item and mark.latest == mark.item)
+}
+
+fn summary_count(pass: Pass<Int>) -> Int {
+  pass.stretches.count(stretch => stretch.summary is not none)
+}
+
+test "ranks with the same bracket share a summary, and a settled rank needs none" {
+  expect summary_count(Pass.next([between(1, 9), between(1, 9), :settled(20)], 12)) == 1
+}
+
+test "the memory goes to the brackets that are still open" {
+  items = arranged(:shuffled, 300)
+  alone = marks_after(Pass.next([between(0, 101), :settled(200)], 100), items)
+  expect alone.size == 103
+  halved = marks_after(Pass.next([between(0, 101), between(150, 251)], 100), items)
+  expect halved.size <= 104
+}
+
+test "the marks are true, however the brackets overlap" (bytes: List<u8>, ends: List<(u8, u8)>) {
+  items = bytes.map(byte => Int(byte))
+  known = ends.map(((a, b)) => if a < b { between(a, b) } else { :settled(Int(a)) })
+  expect_true_marks(marks_after(Pass.next(known, 8 * known.size), items), items)
+  expect_true_marks(marks_after(Pass.first(4), items), items)
+}
