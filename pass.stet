@@ -58,6 +58,11 @@ fn Pass.fenced(take fences: List<T>, is_open: [Bool], memory: Int) -> Pass<T> {
 // Returns how many of the fences are below `item`.
 fn place<T: Ordered>(fences: [T], item: T) -> Int { fences.partition_point(fence => fence < item) }
 
+// Returns how many items are in memory.
+pub fn Pass.held(self) -> Int {
+  @fences.size + @stretches.sum(stretch => stretch.summary?.held() else 0)
+}
+
 pub fn Pass.add(edit self, item: T) {
   @count += 1
   at = place(@fences, item)

@@ -1,8 +1,104 @@
 // Finds exact ranks, such as the median, in a stream that's too large to hold, by reading it a few
-// times.
+// times. The caller does the reading:
+//
+//     var finder = reread.Finder<Int>.new([:low_median], memory_limit: 1000)
+//     loop {
+//       for amount in amounts { finder.add(amount) }
+//       if finder.end_pass() is :done(answers) { return answers[0] }
+//     }
 
 pub module
 
+import ./pass { Pass }
+import ./progress { locate }
 import ./ranks
 
 pub type Rank = ranks.Rank
+pub type Progress<T: Owned> = progress.Progress<T>
+pub type Bracket<T: Owned> = progress.Bracket<T>
+
+// The least memory limit is this many items for each rank.
+pub const min_memory_per_rank = 16
+
+// Summaries get the memory that's left after this. When a pass ends, a rank has two old bounds and
+// two new ones, and two fences each in that pass and the next.
+const reserved_per_rank = 8
+
+// Both cases have an entry for each rank, in the order that the ranks were named.
+pub type Outcome<T: Owned> = done(List<T>) | read_again(List<Progress<T>>)
+
+pub type SetupError = invalid_rank(Rank) | too_little_memory(Shortfall)
+pub data Shortfall { memory_limit: Int, needed: Int }
+
+// Why a pass was thrown away.
+pub type Rejection = too_few_items(MissingRank)
+pub data MissingRank { rank: Rank, count: Size }
+
+SetupError is Shown {
+  fn text(self) -> Text {
+    match self {
+      :invalid_rank(rank) => "no stream has the rank {rank}"
+      :too_little_memory(s) => "memory_limit is {s.memory_limit}, and these ranks need {s.needed}"
+    }
+  }
+}
+
+Rejection is Shown {
+  fn text(self) -> Text {
+    match self {
+      :too_few_items(missing) => "a stream of {missing.count} items has no {missing.rank}"
+    }
+  }
+}
+
+pub type Finder<T: Ordered + Owned + Copy> {
+  ranks: List<Rank>,
+  summary_memory: Int,
+  pass: Pass<T>,
+  // How many items the stream has. It's none until a pass has been accepted.
+  pub readonly count: Size? = none,
+  // What's known about each rank. It's empty until a pass has been accepted.
+  pub readonly progress: List<Progress<T>> = [],
+}
+
+// Starts a search for `ranks` that never holds more than `memory_limit` items.
+pub fn Finder.new(ranks: [Rank], memory_limit: Int) -> Finder<T> fails SetupError {
+  if ranks.first_where(rank => not rank.is_valid()) is some(rank) { fail :invalid_rank(rank) }
+  needed = min_memory_per_rank * max(ranks.size, 1)
+  if memory_limit < needed { fail :too_little_memory(Shortfall { memory_limit, needed }) }
+
+  summary_memory = memory_limit - reserved_per_rank * ranks.size
+  Finder { ranks, summary_memory, pass: Pass.first(summary_memory) }
+}
+
+// Feeds in the next item of this pass. Each pass may bring the items in a different order.
+pub fn Finder.add(edit self, item: T) { @pass.add(item) }
+
+// Ends this pass, and returns the answers or asks for another. If it fails, the pass is thrown away
+// and the earlier ones still count.
+pub fn Finder.end_pass(edit self) -> Outcome<T> fails Rejection {
+  ended = replace(edit @pass, @new_pass())
+  count = ended.count
+  @progress = locate_ranks(@ranks, ended)
+  @count = count
+  @pass = @new_pass()
+
+  if @progress.any(known => known is :open(_)) { return :read_again(@progress) }
+  :done(@progress.filter_map(known => if known is :settled(item) { some(item) } else { none }))
+}
+
+fn Finder.new_pass(self) -> Pass<T> {
+  if @count is none { Pass.first(@summary_memory) } else { Pass.next(@progress, @summary_memory) }
+}
+
+fn locate_ranks<T: Ordered + Owned + Copy>(
+  ranks: [Rank],
+  take ended: Pass<T>,
+) -> List<Progress<T>> {
+  count = ended.count
+  marks = ended.into_marks()
+  ranks.map(rank => {
+    position = rank.position(count) else fail Rejection.too_few_items(MissingRank { rank, count })
+    locate(marks, position) else panic("every position is between two marks, or on one")
+  })
+}

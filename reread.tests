@@ -1,0 +1,134 @@
+import random
+import ./helpers { Order, arranged }
+
+// Counts every item that the finder has in memory.
+fn Finder.held(self) -> Int {
+  @pass.held() + @progress.sum(known => if known is :open(_) { 2 } else { 1 })
+}
+
+fn Finder.read(edit self, items: [T]) -> Outcome<T> {
+  for item in items { @add(item) }
+  @end_pass()
+}
+
+fn find<T: Ordered + Owned + Copy>(items: [T], ranks: [Rank], memory_limit: Int) -> List<T> {
+  var finder = Finder<T>.new(ranks, memory_limit)
+  loop {
+    if finder.read(items) is :done(answers) { return answers }
+  }
+}
+
+// Finds the items at `positions`, and checks every pass against a full sort. Each pass reverses the
+// order of the one before. Returns how many passes it took.
+fn checked_search(take items: List<Int>, positions: [Int], memory_limit: Int) -> Int {
+  in_order = items.sorted()
+  var finder = Finder<Int>.new(positions.map(at => Rank.smallest(at + 1)), memory_limit)
+  var actual = List.filled(positions.size, items.size), reported = copy actual, passes = 0
+  loop {
+    for item in items {
+      finder.add(item)
+      expect finder.held() <= memory_limit
+    }
+
+    passes += 1
+    items.reverse()
+    match finder.end_pass() {
+      :done(answers) => {
+        expect answers == positions.map(at => in_order[at])
+        return passes
+      }
+      :read_again(known) => {
+        expect known.size == positions.size and known.any(one => one is :open(_))
+        for i, at in positions {
+          match known[i] {
+            :settled(item) => {
+              expect item == in_order[at]
+              actual[i] = 0
+            }
+            :open(bracket) => {
+              inside = items.count(item => bracket.low < item < bracket.high)
+              expect bracket.low < in_order[at] < bracket.high
+              expect inside < actual[i] and inside <= bracket.candidates < reported[i]
+              (actual[i], reported[i]) = (inside, bracket.candidates)
+            }
+          }
+        }
+      }
+    }
+  }
+}
+
+test "every pass agrees with a full sort" (
+  seed: u16,
+  size: u8,
+  spread: u8,
+  picks: (u16, u16, u16),
+) {
+  var rng = random.new(u64(seed))
+  items = List.filled_by(1 + 3 * Int(size), _ => rng.below(1 + Int(spread) * Int(spread)))
+  positions = [picks.0, picks.1, picks.2][..1 + Int(seed) % 3].map(pick => Int(pick) % items.size)
+  _ = checked_search(items, positions, min_memory_per_rank * positions.size)
+}
+
+test "every rank is found in the least memory, in any order and with any duplicates" {
+  copies = each(1, 3)
+  items = arranged(each(Order.all), 120).map(item => item / copies)
+  for at in 0..items.size { _ = checked_search(items, [at], min_memory_per_rank) }
+}
+
+test "many ranks share the least memory" {
+  positions = List.filled_by(20, i => 1400 + i * i)
+  _ = checked_search(arranged(each(Order.all), 3000), positions, min_memory_per_rank * 20)
+}
+
+test "a rank at the edge of a huge run of duplicates is found" {
+  items = arranged(each(Order.all), 3000).map(item => if 500 <= item < 2500 { 500 } else { item })
+  _ = checked_search(items, [each(499, 500, 1500, 2499, 2500)], min_memory_per_rank)
+}
+
+test "a stream that's fifty times the memory takes at most three passes" {
+  expect checked_search(arranged(each(Order.all), 20_000), [9999, 10_000], 400) <= 3
+}
+
+test "a stream that fits takes one pass" {
+  expect checked_search(arranged(:shuffled, 900), [450], 1000) == 1
+}
+
+test "answers come in the order that the ranks were named" {
+  ranks: List<Rank> = [:largest(1), :high_median, :quantile(1, 4), :low_median, :largest(1)]
+  expect find(arranged(:shuffled, 1000), ranks, 200) == [999, 500, 249, 499, 999]
+}
+
+data Version { major: Int, label: Text }
+Version is Ordered
+
+test "items can be of any ordered type" {
+  numbers = arranged(:shuffled, 301)
+  expect find(numbers.map(n => "row {n.zero_pad(3)}"), [:low_median], 32) == ["row 150"]
+  expect find(numbers.map(n => F64(n) / 4.0), [:low_median], 32) == [37.5]
+  versions = numbers.map(n => Version { major: n / 100, label: (n % 100).zero_pad(2) })
+  expect find(versions, [:low_median], 32) == [Version { major: 1, label: "50" }]
+}
+
+test "the ends of a type's range are ordinary items" {
+  (least, most) = (Int.min_value(), Int.max_value())
+  expect find([most, least, most, 0], [:smallest(1), :high_median], most) == [least, most]
+}
+
+expect find([1, 2], [], 32) == []
+
+test "a rank that the stream is too short for is rejected, and the count stays open" {
+  var finder = Finder<Int>.new([:smallest(3)], 32)
+  expect finder.end_pass() fails :too_few_items(MissingRank { rank: :smallest(3), count: 0 })
+  expect finder.read([1, 2]) fails :too_few_items(MissingRank { rank: :smallest(3), count: 2 })
+  expect finder.read([9, 8, 7]) == :done([9])
+}
+
+test "a bad rank or too little memory is refused at the start" {
+  expect Finder<Int>.new([:low_median, :smallest(0)], 99) fails :invalid_rank(:smallest(0))
+  needed = 2 * min_memory_per_rank
+  memory_limit = each(needed - 1, 0, Int.min_value())
+  expect Finder<Int>.new([:low_median, :high_median], memory_limit) fails :too_little_memory(
+    Shortfall { memory_limit, needed }
+  )
+}
