@@ -10,3 +10,7 @@
 3. No pass is wasted. Each one settles every open rank or leaves it fewer candidates, so the rereading ends.
 4. It never holds more items than my memory limit.
 5. A replay with a different number of items is rejected, and costs me nothing that earlier passes found.
+
+## Other rules
+- A pass that's rejected is thrown away whole, and the next item begins a new one. The count is fixed by the first pass that's accepted.
+- A pass after the answers are in is checked like any other, and returns the same answers.

@@ -21,3 +21,16 @@ pub fn locate<T: Owned + Copy>(marks: [Mark<T>], position: Size) -> Progress<T>?
   high = try marks.get(end)
   :open(Bracket { low: low.item, high: high.item, candidates: gap(low, high) })
 }
+
+// Whether this keeps an earlier answer, or is strictly inside an earlier bracket. That's so after
+// every pass that has the same items as the one before.
+pub fn Progress.follows<T: Ordered + Owned>(self, earlier: Progress<T>) -> Bool {
+  match (earlier, self) {
+    (:settled(before), :settled(now)) => now == before
+    (:settled(_), :open(_)) => false
+    (:open(before), :settled(now)) => before.low < now < before.high
+    (:open(before), :open(now)) => {
+      before.low <= now.low and now.high <= before.high and now.candidates < before.candidates
+    }
+  }
+}

@@ -31,7 +31,12 @@ pub type SetupError = invalid_rank(Rank) | too_little_memory(Shortfall)
 pub data Shortfall { memory_limit: Int, needed: Int }
 
 // Why a pass was thrown away.
-pub type Rejection = too_few_items(MissingRank)
+pub type Rejection =
+  | too_few_items(MissingRank)
+  | wrong_count(CountMismatch)
+  | items_changed  // The count is right, but the items contradict the earlier passes.
+
+pub data CountMismatch { expected: Size, found: Size }
 pub data MissingRank { rank: Rank, count: Size }
 
 SetupError is Shown {
@@ -47,6 +52,8 @@ Rejection is Shown {
   fn text(self) -> Text {
     match self {
       :too_few_items(missing) => "a stream of {missing.count} items has no {missing.rank}"
+      :wrong_count(c) => "this pass had {c.found} items, but the first had {c.expected}"
+      :items_changed => "this pass's items contradict the earlier passes"
     }
   }
 }
@@ -79,7 +86,11 @@ pub fn Finder.add(edit self, item: T) { @pass.add(item) }
 pub fn Finder.end_pass(edit self) -> Outcome<T> fails Rejection {
   ended = replace(edit @pass, @new_pass())
   count = ended.count
-  @progress = locate_ranks(@ranks, ended)
+  if @count is some(expected) and count != expected {
+    fail :wrong_count(CountMismatch { expected, found: count })
+  }
+
+  @progress = advance(@ranks, @progress, ended)
   @count = count
   @pass = @new_pass()
 
@@ -87,18 +98,32 @@ pub fn Finder.end_pass(edit self) -> Outcome<T> fails Rejection {
   :done(@progress.filter_map(known => if known is :settled(item) { some(item) } else { none }))
 }
 
+// Forgets the items of this pass, as after a read error, so that it can be started over.
+pub fn Finder.restart_pass(edit self) { @pass = @new_pass() }
+
 fn Finder.new_pass(self) -> Pass<T> {
   if @count is none { Pass.first(@summary_memory) } else { Pass.next(@progress, @summary_memory) }
 }
 
-fn locate_ranks<T: Ordered + Owned + Copy>(
+// Returns what a pass shows about each rank. `earlier` is empty if it's the first pass.
+fn advance<T: Ordered + Owned + Copy>(
   ranks: [Rank],
+  earlier: [Progress<T>],
   take ended: Pass<T>,
-) -> List<Progress<T>> {
+) -> List<Progress<T>> fails Rejection {
   count = ended.count
   marks = ended.into_marks()
-  ranks.map(rank => {
-    position = rank.position(count) else fail Rejection.too_few_items(MissingRank { rank, count })
-    locate(marks, position) else panic("every position is between two marks, or on one")
-  })
+  var known = List<Progress<T>>()
+  for i, rank in ranks {
+    position = rank.position(count) else fail :too_few_items(MissingRank { rank, count })
+    found = locate(marks, position)
+    if earlier.get(i) is some(before) {
+      // The same items would have put the rank in a stretch that has a summary, or on a fence.
+      if not (found is some(now) and now.follows(before)) { fail :items_changed }
+    }
+
+    known.push(found else panic("a first pass marks its least and greatest items exactly"))
+  }
+
+  known
 }

@@ -132,3 +132,56 @@ test "a bad rank or too little memory is refused at the start" {
     Shortfall { memory_limit, needed }
   )
 }
+
+test "a replay with a different count is rejected, and nothing is lost" {
+  items = arranged(:shuffled, 2000)
+  bad = each(items[..0], items[1..], items + [7], items + items)
+  var finder = Finder<Int>.new([:low_median, :smallest(1)], 64), undisturbed = copy finder
+  loop {
+    outcome = finder.read(items)
+    expect outcome == undisturbed.read(items)
+    expect finder.read(bad) fails :wrong_count(CountMismatch { expected: 2000, found: bad.size })
+    expect finder.progress == undisturbed.progress and finder.count == 2000
+    if outcome is :done(_) { break }
+  }
+
+  expect finder.read(items) == :done([999, 0])
+}
+
+test "a restarted pass leaves no trace" {
+  items = arranged(:shuffled, 2000)
+  var finder = Finder<Int>.new([:low_median], 32), undisturbed = copy finder
+  loop {
+    for item in items[..700] { finder.add(item) }
+    finder.restart_pass()
+    outcome = finder.read(items)
+    expect outcome == undisturbed.read(items)
+    if outcome is :done(_) { break }
+  }
+}
+
+test "a replay that moves a rank out of its bracket is rejected, and nothing is lost" {
+  items = arranged(:shuffled, 2000)
+  var finder = Finder<Int>.new([:low_median], 100)
+  expect finder.read(items) is :read_again(_)
+  before = copy finder.progress
+  shift = each(-5000, 5000)
+  expect finder.read(items.map(item => item + shift)) fails :items_changed
+  expect finder.progress == before
+  expect finder.read(items) == :done([999])
+}
+
+test "a replay that changes a settled rank is rejected" {
+  var finder = Finder<Int>.new([:low_median], 32)
+  expect finder.read([1, 2, 3]) == :done([2])
+  expect finder.read(each([1, 3, 3], [1, 1, 3])) fails :items_changed
+}
+
+test "answers are exact for the last pass, even if items changed" (edits: List<(u8, u8)>) {
+  var items = arranged(:shuffled, 256), finder = Finder<Int>.new([:smallest(9), :largest(99)], 64)
+  for (at, value) in edits {
+    items[at] = value
+    outcome = finder.read(items) catch :items_changed { continue }
+    if outcome is :done(answers) { expect answers == [items.sorted()[8], items.sorted()[157]] }
+  }
+}
