@@ -30,6 +30,9 @@ pub type Outcome<T: Owned> = done(List<T>) | read_again(List<Progress<T>>)
 pub type SetupError = invalid_rank(Rank) | too_little_memory(Shortfall)
 pub data Shortfall { memory_limit: Int, needed: Int }
 
+// An item is or contains a NaN. It has no place in the order, and would spoil the other items'.
+pub data Unordered {}
+
 // Why a pass was thrown away.
 pub type Rejection =
   | too_few_items(MissingRank)
@@ -46,6 +49,10 @@ SetupError is Shown {
       :too_little_memory(s) => "memory_limit is {s.memory_limit}, and these ranks need {s.needed}"
     }
   }
+}
+
+Unordered is Shown {
+  fn text(self) -> Text { "a NaN has no rank" }
 }
 
 Rejection is Shown {
@@ -79,7 +86,10 @@ pub fn Finder.new(ranks: [Rank], memory_limit: Int) -> Finder<T> fails SetupErro
 }
 
 // Feeds in the next item of this pass. Each pass may bring the items in a different order.
-pub fn Finder.add(edit self, item: T) { @pass.add(item) }
+pub fn Finder.add(edit self, item: T) fails Unordered {
+  if item != item { fail Unordered {} }
+  @pass.add(item)
+}
 
 // Ends this pass, and returns the answers or asks for another. If it fails, the pass is thrown away
 // and the earlier ones still count.

@@ -185,3 +185,13 @@ test "answers are exact for the last pass, even if items changed" (edits: List<(
     if outcome is :done(answers) { expect answers == [items.sorted()[8], items.sorted()[157]] }
   }
 }
+
+test "a NaN is refused and isn't counted, but an infinity is an ordinary item" {
+  var finder = Finder<F64>.new([:smallest(1), :low_median], 64)
+  expect finder.add(0.0 / 0.0) fails Unordered {}
+  expect finder.read([0.0, -F64.infinity(), -0.0]) == :done([-F64.infinity(), 0.0])
+  expect finder.count == 3
+
+  var pairs = Finder<(Int, F64)>.new([:low_median], 32)
+  expect pairs.add((1, 0.0 / 0.0)) fails Unordered {}
+}
