@@ -3,27 +3,35 @@
 // The bounds and answers found so far are fences, which cut the order into stretches. Items on a
 // fence are counted, and so are those in each stretch. Only a stretch inside an open bracket gets a
 // summary. Brackets may overlap, but stretches don't, so each item is summarized at most once.
+//
+// A summary of a few dozen items can learn next to nothing from a stream in an unlucky order. So
+// each open stretch also draws one of its items at random. If that turns out to be inside a new
+// bracket, it's a pivot: one more fence in the next pass, which splits the bracket as in
+// quickselect.
 
+import random
 import ./marks { Mark }
 import ./progress { Progress }
 import ./summary { Summary }
 
-type Stretch<T: Ordered + Owned + Copy> { count: Size = 0, summary: Summary<T>? }
+type Stretch<T: Ordered + Owned + Copy> { count: Size = 0, summary: Summary<T>?, sample: T? = none }
 
 // stretches[i] is just below fences[i], and the last stretch is above them all.
 pub type Pass<T: Ordered + Owned + Copy> {
   fences: List<T>,
   fence_counts: List<Size>,
   stretches: List<Stretch<T>>,
+  rng: random.Rng,
   pub readonly count: Size = 0,
 }
 
 // Starts a pass that summarizes everything, in a `memory` of that many items.
-pub fn Pass.first(memory: Int) -> Pass<T> { Pass.fenced([], [true], memory) }
+pub fn Pass.first(memory: Int) -> Pass<T> { Pass.fenced([], [true], memory, 0) }
 
 // Starts a pass that summarizes what's inside the open brackets. The summaries share `memory`.
-pub fn Pass.next(known: [Progress<T>], memory: Int) -> Pass<T> {
-  var fences = List<T>()
+// Each pass needs a new `seed`, or an unlucky draw would be repeated.
+pub fn Pass.next(known: [Progress<T>], pivots: [T], memory: Int, seed: u64) -> Pass<T> {
+  var fences = copy pivots
   for progress in known {
     match progress {
       :settled(item) => fences.push(item)
@@ -43,16 +51,18 @@ pub fn Pass.next(known: [Progress<T>], memory: Int) -> Pass<T> {
     for at in place(fences, bracket.low)..place(fences, bracket.high) { is_open[at + 1] = true }
   }
 
-  Pass.fenced(fences, is_open, memory)
+  Pass.fenced(fences, is_open, memory, seed)
 }
 
-fn Pass.fenced(take fences: List<T>, is_open: [Bool], memory: Int) -> Pass<T> {
+fn Pass.fenced(take fences: List<T>, is_open: [Bool], memory: Int, seed: u64) -> Pass<T> {
   open_count = is_open.count(open => open)
+
+  // One item of each share is for the sample.
   stretches = is_open.map(open => Stretch<T> {
-    summary: if open { Summary.new(memory / open_count) } else { none },
+    summary: if open { Summary.new(memory / open_count - 1) } else { none },
   })
 
-  Pass { fence_counts: List.filled(fences.size, 0), fences, stretches }
+  Pass { fence_counts: List.filled(fences.size, 0), fences, stretches, rng: random.new(seed) }
 }
 
 // Returns how many of the fences are below `item`.
@@ -60,7 +70,9 @@ fn place<T: Ordered>(fences: [T], item: T) -> Int { fences.partition_point(fence
 
 // Returns how many items are in memory.
 pub fn Pass.held(self) -> Int {
-  @fences.size + @stretches.sum(stretch => stretch.summary?.held() else 0)
+  @fences.size + @stretches.sum(stretch => {
+    (stretch.summary?.held() else 0) + Int(stretch.sample is not none)
+  })
 }
 
 pub fn Pass.add(edit self, item: T) {
@@ -73,7 +85,29 @@ pub fn Pass.add(edit self, item: T) {
 
   edit stretch = @stretches[at]
   stretch.count += 1
-  if edit stretch.summary is some(summary) { summary.add(item) }
+  if edit stretch.summary is some(summary) {
+    summary.add(item)
+    if @rng.below(stretch.count) == 0 { stretch.sample = item }
+  }
+}
+
+// Removes the item that each open stretch drew, and returns them in ascending order.
+pub fn Pass.take_samples(edit self) -> List<T> {
+  var samples = List<T>()
+  for edit stretch in @stretches {
+    if stretch.sample.take() is some(item) { samples.push(item) }
+  }
+
+  samples
+}
+
+// Returns the ascending `samples` that are inside an open bracket, and at most one for each.
+pub fn choose_pivots<T: Ordered + Owned + Copy>(known: [Progress<T>], samples: [T]) -> List<T> {
+  known.filter_map(progress => {
+    :open(bracket) = progress else return none
+    sample = try samples.get(samples.partition_point(item => item <= bracket.low))
+    if sample < bracket.high { some(sample) } else { none }
+  })
 }
 
 // Returns the marks of the whole stream in ascending order, with an exact one for each fence.

@@ -11,7 +11,7 @@ fn marks_after(take pass: Pass<Int>, items: [Int]) -> List<Mark<Int>> {
 
 test "only the fences and what's inside a bracket are marked" {
   items = arranged(each(Order.all), 100)
-  marks = marks_after(Pass.next([between(70, 73), :settled(5), between(71, 75)], 12), items)
+  marks = marks_after(Pass.next([between(70, 73), :settled(5), between(71, 75)], [], 15, 1), items)
   expect marks.map(mark => mark.item) == [5, 70, 71, 72, 73, 74, 75]
   expect marks.all(mark => mark.earliest == mark.item and mark.latest == mark.item)
 }
@@ -21,20 +21,29 @@ fn summary_count(pass: Pass<Int>) -> Int {
 }
 
 test "ranks with the same bracket share a summary, and a settled rank needs none" {
-  expect summary_count(Pass.next([between(1, 9), between(1, 9), :settled(20)], 12)) == 1
+  expect summary_count(Pass.next([between(1, 9), between(1, 9), :settled(20)], [], 15, 1)) == 1
 }
 
 test "the memory goes to the brackets that are still open" {
   items = arranged(:shuffled, 300)
-  alone = marks_after(Pass.next([between(0, 101), :settled(200)], 100), items)
+  alone = marks_after(Pass.next([between(0, 101), :settled(200)], [], 101, 1), items)
   expect alone.size == 103
-  halved = marks_after(Pass.next([between(0, 101), between(150, 251)], 100), items)
+  halved = marks_after(Pass.next([between(0, 101), between(150, 251)], [], 101, 1), items)
   expect halved.size <= 104
 }
 
 test "the marks are true, however the brackets overlap" (bytes: List<u8>, ends: List<(u8, u8)>) {
   items = bytes.map(byte => Int(byte))
   known = ends.map(((a, b)) => if a < b { between(a, b) } else { :settled(Int(a)) })
-  expect_true_marks(marks_after(Pass.next(known, 8 * known.size), items), items)
-  expect_true_marks(marks_after(Pass.first(4), items), items)
+  expect_true_marks(marks_after(Pass.next(known, [], 10 * known.size, 1), items), items)
+  expect_true_marks(marks_after(Pass.first(5), items), items)
 }
+
+test "a pivot splits a bracket, and is marked exactly" {
+  pass = Pass.next([between(0, 99)], [40], 10, 1)
+  expect summary_count(pass) == 2
+  marks = marks_after(pass, arranged(:converging, 100))
+  expect marks.has(Mark { item: 40, earliest: 40, latest: 40, copies: 1 })
+}
+
+expect choose_pivots([between(1, 5), :settled(7), between(8, 12)], [1, 3, 7, 12]) == [3]

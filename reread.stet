@@ -9,7 +9,7 @@
 
 pub module
 
-import ./pass { Pass }
+import ./pass { Pass, choose_pivots }
 import ./progress { locate }
 import ./ranks
 
@@ -18,11 +18,11 @@ pub type Progress<T: Owned> = progress.Progress<T>
 pub type Bracket<T: Owned> = progress.Bracket<T>
 
 // The least memory limit is this many items for each rank.
-pub const min_memory_per_rank = 16
+pub const min_memory_per_rank = 32
 
-// Summaries get the memory that's left after this. When a pass ends, a rank has two old bounds and
-// two new ones, and two fences each in that pass and the next.
-const reserved_per_rank = 8
+// Summaries get the memory that's left after this. When a pass ends, a rank has two bounds and a
+// pivot, both old and new, and three fences each in that pass and the next.
+const reserved_per_rank = 12
 
 // Both cases have an entry for each rank, in the order that the ranks were named.
 pub type Outcome<T: Owned> = done(List<T>) | read_again(List<Progress<T>>)
@@ -69,6 +69,9 @@ pub type Finder<T: Ordered + Owned + Copy> {
   ranks: List<Rank>,
   summary_memory: Int,
   pass: Pass<T>,
+  pivots: List<T> = [],
+  // How many passes have been accepted.
+  pub readonly passes: Size = 0,
   // How many items the stream has. It's none until a pass has been accepted.
   pub readonly count: Size? = none,
   // What's known about each rank. It's empty until a pass has been accepted.
@@ -94,13 +97,16 @@ pub fn Finder.add(edit self, item: T) fails Unordered {
 // Ends this pass, and returns the answers or asks for another. If it fails, the pass is thrown away
 // and the earlier ones still count.
 pub fn Finder.end_pass(edit self) -> Outcome<T> fails Rejection {
-  ended = replace(edit @pass, @new_pass())
+  var ended = replace(edit @pass, @new_pass())
   count = ended.count
   if @count is some(expected) and count != expected {
     fail :wrong_count(CountMismatch { expected, found: count })
   }
 
+  samples = ended.take_samples()
   @progress = advance(@ranks, @progress, ended)
+  @pivots = choose_pivots(@progress, samples)
+  @passes += 1
   @count = count
   @pass = @new_pass()
 
@@ -112,7 +118,8 @@ pub fn Finder.end_pass(edit self) -> Outcome<T> fails Rejection {
 pub fn Finder.restart_pass(edit self) { @pass = @new_pass() }
 
 fn Finder.new_pass(self) -> Pass<T> {
-  if @count is none { Pass.first(@summary_memory) } else { Pass.next(@progress, @summary_memory) }
+  if @count is none { return Pass.first(@summary_memory) }
+  Pass.next(@progress, @pivots, @summary_memory, u64(@passes))
 }
 
 // Returns what a pass shows about each rank. `earlier` is empty if it's the first pass.

@@ -3,7 +3,7 @@ import ./helpers { Order, arranged }
 
 // Counts every item that the finder has in memory.
 fn Finder.held(self) -> Int {
-  @pass.held() + @progress.sum(known => if known is :open(_) { 2 } else { 1 })
+  @pass.held() + @pivots.size + @progress.sum(known => if known is :open(_) { 2 } else { 1 })
 }
 
 fn Finder.read(edit self, items: [T]) -> Outcome<T> {
@@ -88,6 +88,13 @@ test "a rank at the edge of a huge run of duplicates is found" {
 
 test "a stream that's fifty times the memory takes at most three passes" {
   expect checked_search(arranged(each(Order.all), 20_000), [9999, 10_000], 400) <= 3
+}
+
+test "the least memory still halves a converging stream every pass or two" {
+  items = arranged(:converging, 20_000)
+  var finder = Finder<Int>.new([:low_median], min_memory_per_rank)
+  while finder.read(items) is :read_again(_) { expect finder.passes < 25 }
+  expect finder.progress == [:settled(9999)]
 }
 
 test "a stream that fits takes one pass" {
