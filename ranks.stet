@@ -19,6 +19,8 @@ pub fn Rank.is_valid(self) -> Bool {
 // Returns the rank's index in a sorted list of `count` items, or none if the list is too short.
 pub fn Rank.position(self, count: Size) -> Size? {
   require @is_valid()
+  claim if result is some(at) { at < count and @is_at(at, count) }
+  claim (result is none) == (count == 0 or (self is :smallest(n) | :largest(n) and n > count))
 
   if count == 0 { return none }
   match self {
@@ -29,6 +31,21 @@ pub fn Rank.position(self, count: Size) -> Size? {
     :quantile(part, whole) => {
       covered = count.mul_div(part, whole, :ceiling) else never
       if covered == 0 { 0 } else { covered - 1 }
+    }
+  }
+}
+
+// Whether the rank is that of index `at` in a sorted list, going by the items on each side of it.
+pub spec fn Rank.is_at(self, at: Int, count: Int) -> Bool {
+  before = at
+  after = count - 1 - at
+  match self {
+    :smallest(n) => before == n - 1
+    :largest(n) => after == n - 1
+    :low_median => after == before or after == before + 1
+    :high_median => before == after or before == after + 1
+    :quantile(part, whole) => {
+      (before + 1) * whole >= count * part and (before == 0 or before * whole < count * part)
     }
   }
 }

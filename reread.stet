@@ -97,6 +97,11 @@ pub fn Finder.add(edit self, item: T) fails Unordered {
 // Ends this pass, and returns the answers or asks for another. If it fails, the pass is thrown away
 // and the earlier ones still count.
 pub fn Finder.end_pass(edit self) -> Outcome<T> fails Rejection {
+  claim if old @count is some(expected) and old @pass.count != expected { fails :wrong_count(_) }
+  claim if succeeds { @count is some(accepted) and accepted == old @pass.count }
+  claim if fails { identical(self, Finder { ..old self, pass: @pass }) }
+  claim @pass.count == 0
+
   var ended = replace(edit @pass, @new_pass())
   count = ended.count
   if @count is some(expected) and count != expected {
@@ -115,7 +120,11 @@ pub fn Finder.end_pass(edit self) -> Outcome<T> fails Rejection {
 }
 
 // Forgets the items of this pass, as after a read error, so that it can be started over.
-pub fn Finder.restart_pass(edit self) { @pass = @new_pass() }
+pub fn Finder.restart_pass(edit self) {
+  claim identical(self, Finder { ..old self, pass: @pass }) and @pass.count == 0
+
+  @pass = @new_pass()
+}
 
 fn Finder.new_pass(self) -> Pass<T> {
   if @count is none { return Pass.first(@summary_memory) }
