@@ -5,6 +5,27 @@
 // index from `earliest` to `latest`. If the two differ, the stream may have more copies than that.
 pub data Mark<T: Owned> { item: T, earliest: Size, latest: Size, copies: Size }
 
+pub spec fn count_below<T: Exact + Ordered>(items: [T], bound: T) -> Int {
+  items.count(item => item < bound)
+}
+
+pub spec fn count_through<T: Exact + Ordered>(items: [T], bound: T) -> Int {
+  items.count(item => item <= bound)
+}
+
+pub spec fn Mark.is_true_of<T: Ordered + Owned>(self, items: [T]) -> Bool {
+  @earliest <= count_below(items, @item) <= @latest
+    and @earliest + @copies <= count_through(items, @item) <= @latest + @copies
+}
+
+// Whether the marks ascend, and each is a true mark of one of the items.
+pub spec fn describes<T: Ordered + Owned>(marks: [Mark<T>], items: [T]) -> Bool {
+  (every mark in marks { mark.is_true_of(items) and items.has(mark.item) })
+    and every j in 0..marks.size {
+      every i in 0..j { marks[i].item < marks[j].item }
+    }
+}
+
 // Returns the mark as it is once `count` smaller items have joined the stream.
 pub fn Mark.shifted(take self, count: Size) -> Mark<T> {
   @earliest += count
@@ -18,26 +39,83 @@ pub fn merge<T: Ordered + Owned>(
   take marks: List<Mark<T>>,
   count: Size,
   take batch: List<T>,
+  items: ProofOnly<List<T>>,
 ) -> List<Mark<T>> {
+  proved require count == items.size, describes(marks, items)
+  proved require batch.sorted((a, b) => a < b)
+  claim describes(result, items + old batch)
+  claim result.size <= old marks.size + old batch.size
+
+  spec all = batch
+  spec start_size = marks.size
   batch_size = batch.size
   var merged = List<Mark<T>>()
   merged.reserve(marks.size + batch_size)
   marks.reverse()  // The least is now last, where it's cheap to remove.
   for added, item in take batch {
+    invariant merged.size + marks.size <= start_size + added
+    invariant is_merging(merged, marks, items, all[..added])
+    invariant added == all.size or every mark in merged { mark.item <= all[added] }
+
     while marks.last() is some(next) and next.item <= item {
+      invariant merged.size + marks.size <= start_size + added
+      invariant is_merging(merged, marks, items, all[..added])
+      invariant every mark in merged { mark.item <= item }
+
       merged.push((marks.pop() else never).shifted(added))
     }
 
     // Any of the old items that are below the next mark may be below this item too.
-    append(edit merged, item, (marks.last()?.latest else count) + added)
+    append(
+      edit merged,
+      item,
+      (marks.last()?.latest else count) + added,
+      proof_only(items + all[..added]),
+    )
   }
 
-  while marks.pop() is some(mark) { merged.push(mark.shifted(batch_size)) }
+  while marks.pop() is some(mark) {
+    invariant merged.size + marks.size <= start_size + batch_size
+    invariant is_merging(merged, marks, items, all)
+
+    merged.push(mark.shifted(batch_size))
+  }
+
   merged
 }
 
+// Partway through a merge, the marks that are left descend, and are above all that's been merged.
+spec fn is_merging<T: Ordered + Owned>(
+  merged: [Mark<T>],
+  left: [Mark<T>],
+  items: [T],
+  added: [T],
+) -> Bool {
+  describes(merged, items + added)
+    and (every mark in left { mark.is_true_of(items) and items.has(mark.item) })
+    and (every j in 0..left.size {
+      every i in 0..j { left[i].item > left[j].item }
+    })
+    and (every mark in left {
+      every item in added { item < mark.item }
+    })
+    and (every mark in left {
+      every done in merged { done.item < mark.item }
+    })
+}
+
 // Records an item that no mark is above, and that at most `latest` items are below.
-fn append<T: Ordered + Owned>(edit marks: List<Mark<T>>, take item: T, latest: Size) {
+fn append<T: Ordered + Owned>(
+  edit marks: List<Mark<T>>,
+  take item: T,
+  latest: Size,
+  items: ProofOnly<List<T>>,
+) {
+  proved require describes(marks, items), every mark in marks { mark.item <= item }
+  proved require count_through(items, item) <= latest or any mark in marks { mark.item == item }
+  claim describes(marks, items + [old item]), every mark in marks { mark.item <= old item }
+  claim marks.size <= old marks.size + 1
+
   var earliest = 0
   if edit marks.last() is some(last) {
     if last.item == item {

@@ -4,26 +4,41 @@
 // are thinned to half of the memory. The least and the greatest item are always kept, so their
 // marks are exact, and that's why every pass rules something out.
 
-import sorted
-import ./marks { Mark, gap, merge }
+import ./marks { Mark, describes, gap, merge }
 
 // Half of this holds the least and the greatest item.
 pub type Capacity = Int where it >= 4
 
 pub type Summary<T: Ordered + Owned + Copy> {
-  capacity: Capacity,
+  pub readonly capacity: Capacity,
   marks: List<Mark<T>> = [],
   marked_count: Size = 0,  // How many items the marks stand for.
   max_gap: Size = 0,       // The most items that may lie between two neighboring marks.
   batch: List<T> = [],
+  marked: ProofOnly<List<T>> = proof_only([]),
+}
+  claim @marked_count == @marked.size and describes(@marks, @marked)
+  claim @marks.size + @batch.size <= @capacity
+
+// Every item that has been added, in that order.
+pub spec fn Summary.items(self) -> [T] { @marked + @batch }
+
+pub fn Summary.new(capacity: Capacity) -> Summary<T> {
+  claim result.items() == [] and result.capacity == capacity
+
+  Summary { capacity }
 }
 
-pub fn Summary.new(capacity: Capacity) -> Summary<T> { Summary { capacity } }
-
 // Returns how many items are in memory.
-pub fn Summary.held(self) -> Int { @marks.size + @batch.size }
+pub fn Summary.held(self) -> Int {
+  claim 0 <= result <= @capacity
+
+  @marks.size + @batch.size
+}
 
 pub fn Summary.add(edit self, item: T) {
+  claim @items() == (old self).items() + [item] and @capacity == old @capacity
+
   if @held() >= @capacity {
     @merge_batch()
     @thin()
@@ -35,58 +50,84 @@ pub fn Summary.add(edit self, item: T) {
 // Returns the marks in ascending order. They're all exact if the items fit in the capacity, or if
 // the different ones fit in half of it.
 pub fn Summary.into_marks(take self) -> List<Mark<T>> {
+  claim describes(result, (old self).items())
+
   @merge_batch()
   @marks
 }
 
 fn Summary.merge_batch(edit self) {
+  claim @marked == (old self).items() and @batch.is_empty() and @capacity == old @capacity
+
+  spec items = @items()
   var batch = replace(edit @batch, [])
-  sorted.sort_unstable(edit batch, (a, b) => a < b)
+  batch.sort()
   added = batch.size
-  @marks = merge(replace(edit @marks, []), @marked_count, batch)
+  @marks = merge(replace(edit @marks, []), @marked_count, batch, @marked)
   @marked_count += added
+  @marked = proof_only(items)
 }
 
 fn Summary.thin(edit self) {
+  claim @marks.size <= @capacity / 2
+  claim identical(self, Summary { ..old self, marks: @marks, max_gap: @max_gap })
+
   room = @capacity / 2
   if @marks.size <= room { return }
 
   // A gap never closes, and a stream can land in the widest one batch after batch. So the limit
   // grows only by about as much as it has to. Growing it by a percentage would compound.
-  var step = 1
-  while count_needed(@marks, @max_gap) > room {
+  var needed = needed_marks(@marks, @max_gap), step = 1
+  while needed.size > room {
+    invariant are_ascending_indexes(needed, @marks.size)
+
     @max_gap += step
     step *= 2
+    needed = needed_marks(@marks, @max_gap)
   }
 
-  drop_unneeded(edit @marks, @max_gap)
+  keep_only(edit @marks, needed)
 }
 
-// Whether the mark at `at` has to stay, if `previous` is the last one that stayed.
-fn is_needed<T: Owned>(marks: [Mark<T>], previous: Int, at: Int, max_gap: Size) -> Bool {
-  at == 0 or at == marks.size - 1 or gap(marks[previous], marks[at + 1]) > max_gap
-}
+// Returns the indexes of the first mark, the last, and as few others as `max_gap` allows.
+fn needed_marks<T: Owned>(marks: [Mark<T>], max_gap: Size) -> List<Int> {
+  require marks.size >= 2
+  claim are_ascending_indexes(result, marks.size)
 
-fn count_needed<T: Owned>(marks: [Mark<T>], max_gap: Size) -> Int {
-  var count = 0, previous = 0
-  for at in 0..marks.size {
-    if is_needed(marks, previous, at, max_gap) {
+  var needed: List<Int> = [0], previous = 0
+  for at in 1..marks.size - 1 {
+    invariant are_ascending_indexes(needed, at)
+
+    if gap(marks[previous], marks[at + 1]) > max_gap {
+      needed.push(at)
       previous = at
-      count += 1
     }
   }
 
-  count
+  needed.push(marks.size - 1)
+  needed
 }
 
-fn drop_unneeded<T: Owned>(edit marks: List<Mark<T>>, max_gap: Size) {
-  var kept = 0
-  for at in 0..marks.size {
-    if is_needed(marks, kept - 1, at, max_gap) {
-      marks.swap(kept, at)
-      kept += 1
+fn keep_only<T: Owned>(edit marks: List<Mark<T>>, indexes: [Int]) {
+  proved require are_ascending_indexes(indexes, marks.size)
+  claim marks.size == indexes.size
+  claim every i, at in indexes { identical(marks[i], (old marks)[at]) }
+
+  for kept, at in indexes {
+    invariant marks.size == old marks.size
+    invariant every i in 0..kept { identical(marks[i], (old marks)[indexes[i]]) }
+    invariant every i in kept..indexes.size {
+      identical(marks[indexes[i]], (old marks)[indexes[i]])
     }
+
+    marks.swap(kept, at)
   }
 
-  marks.truncate(kept)
+  marks.truncate(indexes.size)
+}
+
+spec fn are_ascending_indexes(indexes: [Int], size: Int) -> Bool {
+  indexes.size <= size and every j, at in indexes {
+    j <= at < size and every i in 0..j { indexes[i] < at }
+  }
 }
