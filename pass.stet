@@ -10,7 +10,7 @@
 // quickselect.
 
 import random
-import ./marks { Mark }
+import ./marks { Mark, count_below, count_through }
 import ./progress { Progress }
 import ./summary { Summary }
 
@@ -23,14 +23,45 @@ pub type Pass<T: Ordered + Owned + Copy> {
   stretches: List<Stretch<T>>,
   rng: random.Rng,
   pub readonly count: Size = 0,
+  pub readonly items: ProofOnly<List<T>> = proof_only([]),
+}
+  claim @count == @items.size
+  claim @fence_counts.size == @fences.size and @stretches.size == @fences.size + 1
+  claim ascends(@fences)
+  claim every at, fence in @fences { @fence_counts[at] == @items.count(item => item == fence) }
+  claim every at, stretch in @stretches { stretch.has_seen(in_stretch(@items, @fences, at)) }
+
+spec fn ascends<T: Ordered>(fences: [T]) -> Bool {
+  every j in 0..fences.size {
+    every i in 0..j { fences[i] < fences[j] }
+  }
+}
+
+spec fn is_in_stretch<T: Ordered>(item: T, fences: [T], at: Int) -> Bool {
+  (not (0 < at <= fences.size) or fences[at - 1] < item)
+    and (not (0 <= at < fences.size) or item < fences[at])
+}
+
+spec fn in_stretch<T: Ordered>(items: [T], fences: [T], at: Int) -> [T] {
+  items.filter(item => is_in_stretch(item, fences, at))
+}
+
+spec fn Stretch.has_seen(self, items: [T]) -> Bool {
+  @count == items.size and (@summary is not some(summary) or summary.items() == items)
 }
 
 // Starts a pass that summarizes everything, in a `memory` of that many items.
-pub fn Pass.first(memory: Int) -> Pass<T> { Pass.fenced([], [true], memory, 0) }
+pub fn Pass.first(memory: Int) -> Pass<T> {
+  claim result.items == []
+
+  Pass.fenced([], [true], memory, 0)
+}
 
 // Starts a pass that summarizes what's inside the open brackets. The summaries share `memory`.
 // Each pass needs a new `seed`, or an unlucky draw would be repeated.
 pub fn Pass.next(known: [Progress<T>], pivots: [T], memory: Int, seed: u64) -> Pass<T> {
+  claim result.items == []
+
   var fences = copy pivots
   for progress in known {
     match progress {
@@ -55,6 +86,9 @@ pub fn Pass.next(known: [Progress<T>], pivots: [T], memory: Int, seed: u64) -> P
 }
 
 fn Pass.fenced(take fences: List<T>, is_open: [Bool], memory: Int, seed: u64) -> Pass<T> {
+  proved require ascends(fences), is_open.size == fences.size + 1
+  claim result.items == []
+
   open_count = is_open.count(open => open)
 
   // One item of each share is for the sample.
@@ -76,7 +110,10 @@ pub fn Pass.held(self) -> Int {
 }
 
 pub fn Pass.add(edit self, item: T) {
+  claim @items == old @items + [item]
+
   @count += 1
+  @items = proof_only(@items + [item])
   at = place(@fences, item)
   if at < @fences.size and @fences[at] == item {
     @fence_counts[at] += 1
@@ -93,6 +130,8 @@ pub fn Pass.add(edit self, item: T) {
 
 // Removes the item that each open stretch drew, and returns them in ascending order.
 pub fn Pass.take_samples(edit self) -> List<T> {
+  claim @items == old @items
+
   var samples = List<T>()
   for edit stretch in @stretches {
     if stretch.sample.take() is some(item) { samples.push(item) }
@@ -112,10 +151,19 @@ pub fn choose_pivots<T: Ordered + Owned + Copy>(known: [Progress<T>], samples: [
 
 // Returns the marks of the whole stream in ascending order, with an exact one for each fence.
 pub fn Pass.into_marks(take self) -> List<Mark<T>> {
+  claim every mark in result { mark.is_true_of(old @items) }
+
+  spec items = @items
+  spec all_fences = @fences
   Pass { fences, fence_counts, stretches, .. } = take self
   var marks = List<Mark<T>>(), below = 0, fences_left = fences
   fences_left.reverse()
   for at, stretch in take stretches {
+    invariant every mark in marks { mark.is_true_of(items) }
+    invariant fences_left == all_fences[min(at, all_fences.size)..].reversed()
+    invariant at > all_fences.size or below == count_before(items, all_fences, at)
+
+    proof stretch_counts(items, all_fences, at)
     if take stretch.summary is some(summary) {
       for mark in take summary.into_marks() { marks.push(mark.shifted(below)) }
     }
@@ -128,4 +176,27 @@ pub fn Pass.into_marks(take self) -> List<Mark<T>> {
   }
 
   marks
+}
+
+// How many items are below the stretch at `at`.
+spec fn count_before<T: Ordered>(items: [T], fences: [T], at: Int) -> Int {
+  if 0 < at <= fences.size { count_through(items, fences[at - 1]) } else { 0 }
+}
+
+// A count within a stretch becomes one within the stream by adding what's below the stretch.
+proof fn stretch_counts<T: Ordered>(items: [T], fences: [T], at: Int) {
+  require ascends(fences), 0 <= at <= fences.size
+
+  spec inside = in_stretch(items, fences, at)
+  spec before = count_before(items, fences, at)
+  claim every item in inside {
+    count_below(items, item) == before + count_below(inside, item)
+      and count_through(items, item) == before + count_through(inside, item)
+  }
+
+  claim if at < fences.size {
+    count_below(items, fences[at]) == before + inside.size
+      and count_through(items, fences[at])
+        == before + inside.size + items.count(item => item == fences[at])
+  }
 }
