@@ -41,9 +41,9 @@ pub fn merge<T: Ordered + Owned>(
   take batch: List<T>,
   items: ProofOnly<List<T>>,
 ) -> List<Mark<T>> {
-  proved require count == items.size, describes(marks, items)
-  proved require batch.sorted((a, b) => a < b)
-  claim describes(result, items + old batch)
+  spec is_sound =
+    count == items.size and describes(old marks, items) and (old batch).sorted((a, b) => a < b)
+  claim if is_sound { describes(result, items + old batch) }
   claim result.size <= old marks.size + old batch.size
 
   spec all = batch
@@ -54,13 +54,17 @@ pub fn merge<T: Ordered + Owned>(
   marks.reverse()  // The least is now last, where it's cheap to remove.
   for added, item in take batch {
     invariant merged.size + marks.size <= start_size + added
-    invariant is_merging(merged, marks, items, all[..added])
-    invariant added == all.size or every mark in merged { mark.item <= all[added] }
+    invariant if is_sound { is_merging(merged, marks, items, all[..added]) }
+    invariant if is_sound {
+      added == all.size or every mark in merged { mark.item <= all[added] }
+    }
 
     while marks.last() is some(next) and next.item <= item {
       invariant merged.size + marks.size <= start_size + added
-      invariant is_merging(merged, marks, items, all[..added])
-      invariant every mark in merged { mark.item <= item }
+      invariant if is_sound { is_merging(merged, marks, items, all[..added]) }
+      invariant if is_sound {
+        every mark in merged { mark.item <= item }
+      }
 
       merged.push((marks.pop() else never).shifted(added))
     }
@@ -76,7 +80,7 @@ pub fn merge<T: Ordered + Owned>(
 
   while marks.pop() is some(mark) {
     invariant merged.size + marks.size <= start_size + batch_size
-    invariant is_merging(merged, marks, items, all)
+    invariant if is_sound { is_merging(merged, marks, items, all) }
 
     merged.push(mark.shifted(batch_size))
   }
@@ -111,9 +115,14 @@ fn append<T: Ordered + Owned>(
   latest: Size,
   items: ProofOnly<List<T>>,
 ) {
-  proved require describes(marks, items), every mark in marks { mark.item <= item }
-  proved require count_through(items, item) <= latest or any mark in marks { mark.item == item }
-  claim describes(marks, items + [old item]), every mark in marks { mark.item <= old item }
+  spec is_sound = describes(old marks, items)
+    and (every mark in old marks { mark.item <= old item })
+    and (count_through(items, old item) <= latest
+      or any mark in old marks { mark.item == old item })
+  claim if is_sound {
+    describes(marks, items + [old item]) and every mark in marks { mark.item <= old item }
+  }
+
   claim marks.size <= old marks.size + 1
 
   var earliest = 0

@@ -86,7 +86,8 @@ pub fn Pass.next(known: [Progress<T>], pivots: [T], memory: Int, seed: u64) -> P
 }
 
 fn Pass.fenced(take fences: List<T>, is_open: [Bool], memory: Int, seed: u64) -> Pass<T> {
-  proved require ascends(fences), is_open.size == fences.size + 1
+  require every i in 1..fences.size { fences[i - 1] < fences[i] }
+  require is_open.size == fences.size + 1
   claim result.items == []
 
   open_count = is_open.count(open => open)

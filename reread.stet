@@ -66,7 +66,7 @@ Rejection is Shown {
 }
 
 pub type Finder<T: Ordered + Owned + Copy> {
-  ranks: List<Rank>,
+  pub readonly ranks: List<Rank>,
   summary_memory: Int,
   pass: Pass<T>,
   pivots: List<T> = [],
@@ -77,9 +77,29 @@ pub type Finder<T: Ordered + Owned + Copy> {
   // What's known about each rank. It's empty until a pass has been accepted.
   pub readonly progress: List<Progress<T>> = [],
 }
+  claim every rank in @ranks { rank.is_valid() }
+  claim @progress.size == if @count is none { 0 } else { @ranks.size }
+
+// The items of the pass that's under way.
+pub spec fn Finder.fed(self) -> [T] { @pass.items }
+
+// Whether `known` is true of each of the `ranks` in a full sort of `items`.
+pub spec fn are_true<T: Ordered + Owned>(known: [Progress<T>], ranks: [Rank], items: [T]) -> Bool {
+  known.size == ranks.size and every i, rank in ranks {
+    rank.is_valid()
+      and Size.of(items.size) is some(count)
+      and rank.position(count) is some(position)
+      and known[i].is_true_of(items, position)
+  }
+}
 
 // Starts a search for `ranks` that never holds more than `memory_limit` items.
 pub fn Finder.new(ranks: [Rank], memory_limit: Int) -> Finder<T> fails SetupError {
+  claim succeeds == (ranks.all(rank => rank.is_valid()) and memory_limit >= 32 * max(ranks.size, 1))
+  claim if succeeds {
+    result.ranks == ranks and result.count is none and result.fed() == []
+  }
+
   if ranks.first_where(rank => not rank.is_valid()) is some(rank) { fail :invalid_rank(rank) }
   needed = min_memory_per_rank * max(ranks.size, 1)
   if memory_limit < needed { fail :too_little_memory(Shortfall { memory_limit, needed }) }
@@ -90,6 +110,10 @@ pub fn Finder.new(ranks: [Rank], memory_limit: Int) -> Finder<T> fails SetupErro
 
 // Feeds in the next item of this pass. Each pass may bring the items in a different order.
 pub fn Finder.add(edit self, item: T) fails Unordered {
+  claim fails == (item != item)
+  claim if succeeds { @fed() == (old self).fed() + [item] }
+  claim identical(self, Finder { ..old self, pass: @pass })
+
   if item != item { fail Unordered {} }
   @pass.add(item)
 }
@@ -97,10 +121,28 @@ pub fn Finder.add(edit self, item: T) fails Unordered {
 // Ends this pass, and returns the answers or asks for another. If it fails, the pass is thrown away
 // and the earlier ones still count.
 pub fn Finder.end_pass(edit self) -> Outcome<T> fails Rejection {
-  claim if old @count is some(expected) and old @pass.count != expected { fails :wrong_count(_) }
-  claim if succeeds { @count is some(accepted) and accepted == old @pass.count }
+  claim if old @count is some(expected) and (old self).fed().size != expected {
+    fails :wrong_count(_)
+  }
+
+  claim if succeeds {
+    @count is some(accepted) and accepted == (old self).fed().size
+  }
+
   claim if fails { identical(self, Finder { ..old self, pass: @pass }) }
-  claim @pass.count == 0
+  claim @fed() == [] and @ranks == old @ranks
+  claim if succeeds { are_true(@progress, @ranks, (old self).fed()) }
+  claim if succeeds {
+    match result {
+      :done(answers) => answers.size == @progress.size
+        and every i, answer in answers { @progress[i] == :settled(answer) }
+      :read_again(known) => known == @progress and known.any(one => one is :open(_))
+    }
+  }
+
+  claim if succeeds {
+    every i, before in old @progress { @progress[i].follows(before) }
+  }
 
   var ended = replace(edit @pass, @new_pass())
   count = ended.count
@@ -121,7 +163,7 @@ pub fn Finder.end_pass(edit self) -> Outcome<T> fails Rejection {
 
 // Forgets the items of this pass, as after a read error, so that it can be started over.
 pub fn Finder.restart_pass(edit self) {
-  claim identical(self, Finder { ..old self, pass: @pass }) and @pass.count == 0
+  claim identical(self, Finder { ..old self, pass: @pass }) and @fed() == []
 
   @pass = @new_pass()
 }
@@ -137,6 +179,13 @@ fn advance<T: Ordered + Owned + Copy>(
   earlier: [Progress<T>],
   take ended: Pass<T>,
 ) -> List<Progress<T>> fails Rejection {
+  require every rank in ranks { rank.is_valid() }
+  require earlier.size <= ranks.size
+  claim if succeeds { are_true(result, ranks, old ended.items) }
+  claim if succeeds {
+    every i, before in earlier { result[i].follows(before) }
+  }
+
   count = ended.count
   marks = ended.into_marks()
   var known = List<Progress<T>>()

@@ -109,16 +109,16 @@ fn needed_marks<T: Owned>(marks: [Mark<T>], max_gap: Size) -> List<Int> {
 }
 
 fn keep_only<T: Owned>(edit marks: List<Mark<T>>, indexes: [Int]) {
-  proved require are_ascending_indexes(indexes, marks.size)
-  claim marks.size == indexes.size
-  claim every i, at in indexes { identical(marks[i], (old marks)[at]) }
+  spec is_sound = are_ascending_indexes(indexes, old marks.size)
+  claim if is_sound {
+    marks.size == indexes.size and every i, at in indexes { identical(marks[i], (old marks)[at]) }
+  }
 
   for kept, at in indexes {
     invariant marks.size == old marks.size
-    invariant every i in 0..kept { identical(marks[i], (old marks)[indexes[i]]) }
-    invariant every i in kept..indexes.size {
-      identical(marks[indexes[i]], (old marks)[indexes[i]])
-    }
+    invariant not is_sound or every i in 0..kept { identical(marks[i], (old marks)[indexes[i]]) }
+    invariant not is_sound
+      or every i in kept..indexes.size { identical(marks[indexes[i]], (old marks)[indexes[i]]) }
 
     marks.swap(kept, at)
   }

@@ -1,0 +1,56 @@
+// Laws about whole passes, in terms of a full sort. This file is only here for its proofs, and the
+// package's users can't import it.
+import ./marks { count_below, count_through }
+import ./reread { Finder, Outcome }
+
+// Whatever the earlier passes were fed, one that's accepted agrees with a full sort of its items.
+pub fn read_all(edit finder: Finder<Int>, items: [Int]) -> Outcome<Int> {
+  spec in_order = items.sorted()
+  claim if succeeds and result is :done(answers) {
+    answers.size == finder.ranks.size and every i, rank in finder.ranks {
+      rank.position(items.size) is some(at) and answers[i] == in_order[at]
+    }
+  }
+
+  claim if succeeds and result is :read_again(known) {
+    known.size == finder.ranks.size and every i, rank in finder.ranks {
+      rank.position(items.size) is some(at) and match known[i] {
+        :settled(answer) => answer == in_order[at]
+        :open(b) => b.low < in_order[at] < b.high
+          and items.count(item => b.low < item < b.high) <= b.candidates
+      }
+    }
+  }
+
+  finder.restart_pass()
+  for at, item in items {
+    invariant finder.fed() == items[..at]
+
+    finder.add(item)
+  }
+
+  proof counts_place_a_bound(items)
+  finder.end_pass()
+}
+
+proof fn counts_place_a_bound(items: [Int]) {
+  spec in_order = items.sorted()
+  claim every bound: Int {
+    every at in 0..items.size {
+      (in_order[at] < bound) == (at < count_below(items, bound))
+        and (in_order[at] <= bound) == (at < count_through(items, bound))
+    }
+  } by {
+    sorted_counts(in_order, at, bound)
+  }
+}
+
+proof fn sorted_counts(in_order: [Int], at: Int, bound: Int) {
+  require in_order.sorted((a, b) => a < b), 0 <= at < in_order.size
+  claim (in_order[at] < bound) == (at < count_below(in_order, bound))
+  claim (in_order[at] <= bound) == (at < count_through(in_order, bound))
+
+  prove in_order == in_order[..at] + [in_order[at]] + in_order[at + 1..]
+  prove every item in in_order[..at] { item <= in_order[at] }
+  prove every item in in_order[at + 1..] { item >= in_order[at] }
+}
