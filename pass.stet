@@ -30,6 +30,16 @@ pub type Pass<T: Ordered + Owned + Copy> {
   claim ascends(@fences)
   claim every at, fence in @fences { @fence_counts[at] == @items.count(item => item == fence) }
   claim every at, stretch in @stretches { stretch.has_seen(in_stretch(@items, @fences, at)) }
+  claim every stretch in @stretches { stretch.sample is none or stretch.summary is not none }
+
+// The most items that the pass can ever hold.
+pub spec fn Pass.allowance(self) -> Int {
+  @fences.size + @stretches.sum(stretch => stretch.allowance())
+}
+
+spec fn Stretch.allowance(self) -> Int {
+  if @summary is some(summary) { summary.capacity + 1 } else { 0 }
+}
 
 spec fn ascends<T: Ordered>(fences: [T]) -> Bool {
   every j in 0..fences.size {
@@ -52,7 +62,7 @@ spec fn Stretch.has_seen(self, items: [T]) -> Bool {
 
 // Starts a pass that summarizes everything, in a `memory` of that many items.
 pub fn Pass.first(memory: Int) -> Pass<T> {
-  claim result.items == []
+  claim result.items == [] and result.allowance() <= memory
 
   Pass.fenced([], [true], memory, 0)
 }
@@ -61,9 +71,12 @@ pub fn Pass.first(memory: Int) -> Pass<T> {
 // Each pass needs a new `seed`, or an unlucky draw would be repeated.
 pub fn Pass.next(known: [Progress<T>], pivots: [T], memory: Int, seed: u64) -> Pass<T> {
   claim result.items == []
+  claim result.allowance() <= max(memory, 0) + pivots.size + 2 * known.size
 
   var fences = copy pivots
-  for progress in known {
+  for done, progress in known {
+    invariant fences.size <= pivots.size + 2 * done
+
     match progress {
       :settled(item) => fences.push(item)
       :open(bracket) => {
@@ -88,7 +101,7 @@ pub fn Pass.next(known: [Progress<T>], pivots: [T], memory: Int, seed: u64) -> P
 fn Pass.fenced(take fences: List<T>, is_open: [Bool], memory: Int, seed: u64) -> Pass<T> {
   require every i in 1..fences.size { fences[i - 1] < fences[i] }
   require is_open.size == fences.size + 1
-  claim result.items == []
+  claim result.items == [] and result.allowance() <= max(memory, 0) + old fences.size
 
   open_count = is_open.count(open => open)
 
@@ -97,6 +110,7 @@ fn Pass.fenced(take fences: List<T>, is_open: [Bool], memory: Int, seed: u64) ->
     summary: if open { Summary.new(memory / open_count - 1) } else { none },
   })
 
+  proof if open_count > 0 { equal_shares(stretches, is_open, memory / open_count) }
   Pass { fence_counts: List.filled(fences.size, 0), fences, stretches, rng: random.new(seed) }
 }
 
@@ -105,13 +119,15 @@ fn place<T: Ordered>(fences: [T], item: T) -> Int { fences.partition_point(fence
 
 // Returns how many items are in memory.
 pub fn Pass.held(self) -> Int {
+  claim result <= @allowance()
+
   @fences.size + @stretches.sum(stretch => {
     (stretch.summary?.held() else 0) + Int(stretch.sample is not none)
   })
 }
 
 pub fn Pass.add(edit self, item: T) {
-  claim @items == old @items + [item]
+  claim @items == old @items + [item] and @allowance() == (old self).allowance()
 
   @count += 1
   @items = proof_only(@items + [item])
@@ -143,6 +159,8 @@ pub fn Pass.take_samples(edit self) -> List<T> {
 
 // Returns the ascending `samples` that are inside an open bracket, and at most one for each.
 pub fn choose_pivots<T: Ordered + Owned + Copy>(known: [Progress<T>], samples: [T]) -> List<T> {
+  claim result.size <= known.size
+
   known.filter_map(progress => {
     :open(bracket) = progress else return none
     sample = try samples.get(samples.partition_point(item => item <= bracket.low))
@@ -200,4 +218,19 @@ proof fn stretch_counts<T: Ordered>(items: [T], fences: [T], at: Int) {
       and count_through(items, fences[at])
         == before + inside.size + items.count(item => item == fences[at])
   }
+}
+
+proof fn equal_shares<T: Ordered + Owned + Copy>(
+  stretches: [Stretch<T>],
+  is_open: [Bool],
+  share: Int,
+) {
+  require stretches.size == is_open.size
+  require every at, stretch in stretches {
+    stretch.allowance() == if is_open[at] { share } else { 0 }
+  }
+
+  claim stretches.sum(stretch => stretch.allowance()) == share * is_open.count(open => open)
+
+  if stretches.size > 0 { equal_shares(stretches[1..], is_open[1..], share) }
 }

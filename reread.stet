@@ -67,7 +67,7 @@ Rejection is Shown {
 
 pub type Finder<T: Ordered + Owned + Copy> {
   pub readonly ranks: List<Rank>,
-  summary_memory: Int,
+  pub readonly memory_limit: Int,
   pass: Pass<T>,
   pivots: List<T> = [],
   // How many passes have been accepted.
@@ -79,6 +79,9 @@ pub type Finder<T: Ordered + Owned + Copy> {
 }
   claim every rank in @ranks { rank.is_valid() }
   claim @progress.size == if @count is none { 0 } else { @ranks.size }
+  claim @memory_limit >= min_memory_per_rank * max(@ranks.size, 1)
+  claim @pivots.size <= @ranks.size
+  claim @pass.allowance() + 3 * @ranks.size <= @memory_limit
 
 // The items of the pass that's under way.
 pub spec fn Finder.fed(self) -> [T] { @pass.items }
@@ -104,8 +107,18 @@ pub fn Finder.new(ranks: [Rank], memory_limit: Int) -> Finder<T> fails SetupErro
   needed = min_memory_per_rank * max(ranks.size, 1)
   if memory_limit < needed { fail :too_little_memory(Shortfall { memory_limit, needed }) }
 
-  summary_memory = memory_limit - reserved_per_rank * ranks.size
-  Finder { ranks, summary_memory, pass: Pass.first(summary_memory) }
+  Finder { ranks, memory_limit, pass: Pass.first(summary_memory(ranks, memory_limit)) }
+}
+
+fn summary_memory(ranks: [Rank], memory_limit: Int) -> Int {
+  memory_limit - reserved_per_rank * ranks.size
+}
+
+// Returns how many items are in memory now, bounds and answers included.
+pub fn Finder.held(self) -> Int {
+  claim result <= @memory_limit
+
+  @pass.held() + @pivots.size + @progress.sum(known => if known is :open(_) { 2 } else { 1 })
 }
 
 // Feeds in the next item of this pass. Each pass may bring the items in a different order.
@@ -130,7 +143,7 @@ pub fn Finder.end_pass(edit self) -> Outcome<T> fails Rejection {
   }
 
   claim if fails { identical(self, Finder { ..old self, pass: @pass }) }
-  claim @fed() == [] and @ranks == old @ranks
+  claim @fed() == [] and @ranks == old @ranks and @memory_limit == old @memory_limit
   claim if succeeds { are_true(@progress, @ranks, (old self).fed()) }
   claim if succeeds {
     match result {
@@ -169,8 +182,9 @@ pub fn Finder.restart_pass(edit self) {
 }
 
 fn Finder.new_pass(self) -> Pass<T> {
-  if @count is none { return Pass.first(@summary_memory) }
-  Pass.next(@progress, @pivots, @summary_memory, u64(@passes))
+  memory = summary_memory(@ranks, @memory_limit)
+  if @count is none { return Pass.first(memory) }
+  Pass.next(@progress, @pivots, memory, u64(@passes))
 }
 
 // Returns what a pass shows about each rank. `earlier` is empty if it's the first pass.

@@ -1,11 +1,6 @@
 import random
 import ./helpers { Order, arranged }
 
-// Counts every item that the finder has in memory.
-fn Finder.held(self) -> Int {
-  @pass.held() + @pivots.size + @progress.sum(known => if known is :open(_) { 2 } else { 1 })
-}
-
 fn Finder.read(edit self, items: [T]) -> Outcome<T> {
   for item in items { @add(item) }
   @end_pass()
