@@ -26,6 +26,33 @@ pub spec fn describes<T: Ordered + Owned>(marks: [Mark<T>], items: [T]) -> Bool 
     }
 }
 
+// Whether all of this mark's copies come before the other's, at the earliest and at the latest.
+pub spec fn Mark.precedes(self, other: Mark<T>, shift: Int) -> Bool {
+  @earliest + @copies <= other.earliest + shift and @latest + @copies <= other.latest + shift
+}
+
+pub spec fn Mark.fits_in(self, count: Int) -> Bool {
+  @earliest <= @latest and @latest + @copies <= count
+}
+
+pub spec fn are_in_sequence<T: Owned>(marks: [Mark<T>], count: Int) -> Bool {
+  (every mark in marks { mark.fits_in(count) }) and every j in 0..marks.size {
+    every i in 0..j { marks[i].precedes(marks[j], 0) }
+  }
+}
+
+// Whether the marks reach both ends of a stream of `count` items, and are exact there.
+pub spec fn spans<T: Owned>(marks: [Mark<T>], count: Int) -> Bool {
+  are_in_sequence(marks, count)
+    and (every mark in marks { mark.copies >= 1 })
+    and if marks.size == 0 {
+      count == 0
+    } else {
+      marks[0].latest == 0
+        and marks[marks.size - 1].earliest + marks[marks.size - 1].copies == count
+    }
+}
+
 // Returns the mark as it is once `count` smaller items have joined the stream.
 pub fn Mark.shifted(take self, count: Size) -> Mark<T> {
   @earliest += count
@@ -44,6 +71,8 @@ pub fn merge<T: Ordered + Owned>(
   spec is_sound =
     count == items.size and describes(old marks, items) and (old batch).sorted((a, b) => a < b)
   claim if is_sound { describes(result, items + old batch) }
+  spec did_span = spans(old marks, count)
+  claim if did_span { spans(result, count + old batch.size) }
   claim result.size <= old marks.size + old batch.size
 
   spec all = batch
@@ -54,6 +83,7 @@ pub fn merge<T: Ordered + Owned>(
   marks.reverse()  // The least is now last, where it's cheap to remove.
   for added, item in take batch {
     invariant merged.size + marks.size <= start_size + added
+    invariant if did_span { will_span(merged, marks, count, added) }
     invariant if is_sound { is_merging(merged, marks, items, all[..added]) }
     invariant if is_sound {
       added == all.size or every mark in merged { mark.item <= all[added] }
@@ -61,6 +91,7 @@ pub fn merge<T: Ordered + Owned>(
 
     while marks.last() is some(next) and next.item <= item {
       invariant merged.size + marks.size <= start_size + added
+      invariant if did_span { will_span(merged, marks, count, added) }
       invariant if is_sound { is_merging(merged, marks, items, all[..added]) }
       invariant if is_sound {
         every mark in merged { mark.item <= item }
@@ -80,6 +111,7 @@ pub fn merge<T: Ordered + Owned>(
 
   while marks.pop() is some(mark) {
     invariant merged.size + marks.size <= start_size + batch_size
+    invariant if did_span { will_span(merged, marks, count, batch_size) }
     invariant if is_sound { is_merging(merged, marks, items, all) }
 
     merged.push(mark.shifted(batch_size))
@@ -105,6 +137,29 @@ spec fn is_merging<T: Ordered + Owned>(
     })
     and (every mark in left {
       every done in merged { done.item < mark.item }
+    })
+}
+
+spec fn will_span<T: Owned>(merged: [Mark<T>], left: [Mark<T>], count: Int, added: Int) -> Bool {
+  are_in_sequence(merged, count + added)
+    and (every mark in merged { mark.copies >= 1 })
+    and (every mark in left { mark.copies >= 1 and mark.fits_in(count) })
+    and (every j in 0..left.size {
+      every i in 0..j { left[j].precedes(left[i], 0) }
+    })
+    and (every mark in left {
+      every done in merged { done.precedes(mark, added) }
+    })
+    and (if merged.size > 0 {
+      merged[0].latest == 0
+    } else {
+      added == 0 and (left.last()?.latest else count) == 0
+    })
+    and (if left.size > 0 {
+      left[0].earliest + left[0].copies == count
+    } else {
+      merged.size == 0
+        or merged[merged.size - 1].earliest + merged[merged.size - 1].copies == count + added
     })
 }
 

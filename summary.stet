@@ -4,7 +4,7 @@
 // are thinned to half of the memory. The least and the greatest item are always kept, so their
 // marks are exact, and that's why every pass rules something out.
 
-import ./marks { Mark, describes, gap, merge }
+import ./marks { Mark, describes, gap, merge, spans }
 
 // Half of this holds the least and the greatest item.
 pub type Capacity = Int where it >= 4
@@ -18,6 +18,7 @@ pub type Summary<T: Ordered + Owned + Copy> {
   marked: ProofOnly<List<T>> = proof_only([]),
 }
   claim @marked_count == @marked.size and describes(@marks, @marked)
+  claim spans(@marks, @marked_count)
   claim @marks.size + @batch.size <= @capacity
 
 // Every item that has been added, in that order.
@@ -50,7 +51,7 @@ pub fn Summary.add(edit self, item: T) {
 // Returns the marks in ascending order. They're all exact if the items fit in the capacity, or if
 // the different ones fit in half of it.
 pub fn Summary.into_marks(take self) -> List<Mark<T>> {
-  claim describes(result, (old self).items())
+  claim describes(result, (old self).items()) and spans(result, (old self).items().size)
 
   @merge_batch()
   @marks
@@ -79,7 +80,7 @@ fn Summary.thin(edit self) {
   // grows only by about as much as it has to. Growing it by a percentage would compound.
   var needed = needed_marks(@marks, @max_gap), step = 1
   while needed.size > room {
-    invariant are_ascending_indexes(needed, @marks.size)
+    invariant are_ascending_indexes(needed, @marks.size) and has_both_ends(needed, @marks.size)
 
     @max_gap += step
     step *= 2
@@ -92,11 +93,11 @@ fn Summary.thin(edit self) {
 // Returns the indexes of the first mark, the last, and as few others as `max_gap` allows.
 fn needed_marks<T: Owned>(marks: [Mark<T>], max_gap: Size) -> List<Int> {
   require marks.size >= 2
-  claim are_ascending_indexes(result, marks.size)
+  claim are_ascending_indexes(result, marks.size) and has_both_ends(result, marks.size)
 
   var needed: List<Int> = [0], previous = 0
   for at in 1..marks.size - 1 {
-    invariant are_ascending_indexes(needed, at)
+    invariant are_ascending_indexes(needed, at) and needed.first() == 0
 
     if gap(marks[previous], marks[at + 1]) > max_gap {
       needed.push(at)
@@ -130,4 +131,8 @@ spec fn are_ascending_indexes(indexes: [Int], size: Int) -> Bool {
   indexes.size <= size and every j, at in indexes {
     j <= at < size and every i in 0..j { indexes[i] < at }
   }
+}
+
+spec fn has_both_ends(indexes: [Int], size: Int) -> Bool {
+  indexes.size > 0 and indexes[0] == 0 and indexes[indexes.size - 1] == size - 1
 }
