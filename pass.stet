@@ -10,8 +10,8 @@
 // quickselect.
 
 import random
-import ./marks { Mark, count_below, count_through }
-import ./progress { Progress }
+import ./marks { Mark, are_in_sequence, count_below, count_through, spans }
+import ./progress { Progress, is_exact, pins }
 import ./summary { Summary }
 
 type Stretch<T: Ordered + Owned + Copy> { count: Size = 0, summary: Summary<T>?, sample: T? = none }
@@ -35,6 +35,20 @@ pub type Pass<T: Ordered + Owned + Copy> {
 // The most items that the pass can ever hold.
 pub spec fn Pass.allowance(self) -> Int {
   @fences.size + @stretches.sum(stretch => stretch.allowance())
+}
+
+// Whether the pass has a fence on this answer, or on these bounds with summaries between them.
+pub spec fn Pass.watches(self, known: Progress<T>) -> Bool {
+  match known {
+    :settled(item) => @fences.has(item)
+    :open(bracket) => {
+      @fences.has(bracket.low) and @fences.has(bracket.high) and every at in 1..@fences.size {
+        if bracket.low <= @fences[at - 1] and @fences[at] <= bracket.high {
+          @stretches[at].summary is not none
+        }
+      }
+    }
+  }
 }
 
 spec fn Stretch.allowance(self) -> Int {
@@ -72,10 +86,12 @@ pub fn Pass.first(memory: Int) -> Pass<T> {
 pub fn Pass.next(known: [Progress<T>], pivots: [T], memory: Int, seed: u64) -> Pass<T> {
   claim result.items == []
   claim result.allowance() <= max(memory, 0) + pivots.size + 2 * known.size
+  claim every progress in known { result.watches(progress) }
 
   var fences = copy pivots
   for done, progress in known {
     invariant fences.size <= pivots.size + 2 * done
+    invariant every earlier in known[..done] { has_bounds(fences, earlier) }
 
     match progress {
       :settled(item) => fences.push(item)
@@ -90,9 +106,19 @@ pub fn Pass.next(known: [Progress<T>], pivots: [T], memory: Int, seed: u64) -> P
   fences.dedup()
 
   var is_open = List.filled(fences.size + 1, false)
-  for progress in known {
+  for done, progress in known {
+    invariant is_open.size == fences.size + 1
+    invariant every earlier in known[..done] { is_opened(fences, is_open, earlier) }
+
     :open(bracket) = progress else continue
-    for at in place(fences, bracket.low)..place(fences, bracket.high) { is_open[at + 1] = true }
+    first = place(fences, bracket.low)
+    for at in first..place(fences, bracket.high) {
+      invariant is_open.size == fences.size + 1
+      invariant every earlier in known[..done] { is_opened(fences, is_open, earlier) }
+      invariant every i in first..at { is_open[i + 1] }
+
+      is_open[at + 1] = true
+    }
   }
 
   Pass.fenced(fences, is_open, memory, seed)
@@ -102,6 +128,8 @@ fn Pass.fenced(take fences: List<T>, is_open: [Bool], memory: Int, seed: u64) ->
   require every i in 1..fences.size { fences[i - 1] < fences[i] }
   require is_open.size == fences.size + 1
   claim result.items == [] and result.allowance() <= max(memory, 0) + old fences.size
+  claim result.fences == old fences
+  claim every at, stretch in result.stretches { (stretch.summary is not none) == is_open[at] }
 
   open_count = is_open.count(open => open)
 
@@ -128,6 +156,7 @@ pub fn Pass.held(self) -> Int {
 
 pub fn Pass.add(edit self, item: T) {
   claim @items == old @items + [item] and @allowance() == (old self).allowance()
+  claim every known: Progress<T> { @watches(known) == (old self).watches(known) }
 
   @count += 1
   @items = proof_only(@items + [item])
@@ -148,6 +177,7 @@ pub fn Pass.add(edit self, item: T) {
 // Removes the item that each open stretch drew, and returns them in ascending order.
 pub fn Pass.take_samples(edit self) -> List<T> {
   claim @items == old @items
+  claim every known: Progress<T> { @watches(known) == (old self).watches(known) }
 
   var samples = List<T>()
   for edit stretch in @stretches {
@@ -171,25 +201,32 @@ pub fn choose_pivots<T: Ordered + Owned + Copy>(known: [Progress<T>], samples: [
 // Returns the marks of the whole stream in ascending order, with an exact one for each fence.
 pub fn Pass.into_marks(take self) -> List<Mark<T>> {
   claim every mark in result { mark.is_true_of(old @items) }
+  claim are_in_sequence(result, old @items.size)
+  claim pins_all(result, old self, old @items.size)
 
-  spec items = @items
-  spec all_fences = @fences
+  spec whole = self
   Pass { fences, fence_counts, stretches, .. } = take self
   var marks = List<Mark<T>>(), below = 0, fences_left = fences
   fences_left.reverse()
   for at, stretch in take stretches {
-    invariant every mark in marks { mark.is_true_of(items) }
-    invariant fences_left == all_fences[min(at, all_fences.size)..].reversed()
-    invariant at > all_fences.size or below == count_before(items, all_fences, at)
+    invariant fences_left == whole.fences[min(at, whole.fences.size)..].reversed()
+    invariant below == count_before(whole.items, whole.fences, at)
+    invariant every mark in marks { mark.is_true_of(whole.items) }
+    invariant are_in_sequence(marks, below)
+    invariant pins_all(marks, whole, below)
 
-    proof stretch_counts(items, all_fences, at)
+    spec before_stretch = marks
+    proof stretch_counts(whole.items, whole.fences, at)
     if take stretch.summary is some(summary) {
-      for mark in take summary.into_marks() { marks.push(mark.shifted(below)) }
+      append_shifted(edit marks, summary.into_marks(), below)
     }
 
+    proof pins_stretch(before_stretch, marks, whole, at)
     below += stretch.count
     if fences_left.pop() is some(item) {
+      spec before_fence = marks
       marks.push(Mark { item, earliest: below, latest: below, copies: fence_counts[at] })
+      proof pins_fence(before_fence, marks[marks.size - 1], whole)
       below += fence_counts[at]
     }
   }
@@ -197,9 +234,81 @@ pub fn Pass.into_marks(take self) -> List<Mark<T>> {
   marks
 }
 
+fn append_shifted<T: Owned + Copy>(
+  edit marks: List<Mark<T>>,
+  take more: List<Mark<T>>,
+  below: Size,
+) {
+  claim marks.size == old marks.size + old more.size
+    and identical(marks[..old marks.size], old marks)
+  claim every i, mark in old more { identical(marks[old marks.size + i], mark.shifted(below)) }
+  claim every count: Size {
+    if are_in_sequence(old marks, below) and spans(old more, count) {
+      are_in_sequence(marks, below + count) and has_ends(marks, below, below + count)
+    }
+  }
+
+  for mark in take more { marks.push(mark.shifted(below)) }
+}
+
+// Whether the marks pin each position up to `end` that the pass was watching for.
+pub spec fn pins_all<T: Ordered + Owned + Copy>(marks: [Mark<T>], pass: Pass<T>, end: Int) -> Bool {
+  every known: Progress<T>, position: Size {
+    if position < end and pass.watches(known) and known.is_true_of(pass.items, position) {
+      pins(marks, position, known.span(pass.items))
+    }
+  }
+}
+
+// Whether the first and the last of the positions start..end have exact marks.
+spec fn has_ends<T: Owned>(marks: [Mark<T>], start: Int, end: Int) -> Bool {
+  start == end
+    or ((any mark in marks { is_exact(mark) and mark.earliest == start })
+      and any mark in marks { is_exact(mark) and mark.earliest + mark.copies == end })
+}
+
+proof fn pins_stretch<T: Ordered + Owned + Copy>(
+  before: [Mark<T>],
+  marks: [Mark<T>],
+  pass: Pass<T>,
+  at: Int,
+) {
+  require 0 <= at <= pass.fences.size, before.is_prefix_of(marks)
+
+  spec start = count_before(pass.items, pass.fences, at)
+  spec end = start + pass.stretches[at].count
+
+  require pins_all(before, pass, start)
+  require pass.stretches[at].summary is none or has_ends(marks, start, end)
+
+  claim pins_all(marks, pass, end)
+
+  stretch_counts(pass.items, pass.fences, at)
+  prove every known: Progress<T>, position: Size {
+    if start <= position < end and pass.watches(known) and known.is_true_of(pass.items, position) {
+      pass.stretches[at].summary is not none
+        and known.span(pass.items).0 <= start
+        and end <= known.span(pass.items).1
+    }
+  }
+}
+
+proof fn pins_fence<T: Ordered + Owned + Copy>(before: [Mark<T>], fence: Mark<T>, pass: Pass<T>) {
+  require fence.earliest == fence.latest == count_below(pass.items, fence.item)
+  require fence.earliest + fence.copies == count_through(pass.items, fence.item)
+  require pins_all(before, pass, fence.earliest)
+  claim pins_all(before + [fence], pass, fence.earliest + fence.copies)
+}
+
 // How many items are below the stretch at `at`.
 spec fn count_before<T: Ordered>(items: [T], fences: [T], at: Int) -> Int {
-  if 0 < at <= fences.size { count_through(items, fences[at - 1]) } else { 0 }
+  if at <= 0 {
+    0
+  } else if at <= fences.size {
+    count_through(items, fences[at - 1])
+  } else {
+    items.size
+  }
 }
 
 // A count within a stretch becomes one within the stream by adding what's below the stretch.
@@ -213,6 +322,7 @@ proof fn stretch_counts<T: Ordered>(items: [T], fences: [T], at: Int) {
       and count_through(items, item) == before + count_through(inside, item)
   }
 
+  claim if at == fences.size { items.size == before + inside.size }
   claim if at < fences.size {
     count_below(items, fences[at]) == before + inside.size
       and count_through(items, fences[at])
@@ -233,4 +343,19 @@ proof fn equal_shares<T: Ordered + Owned + Copy>(
   claim stretches.sum(stretch => stretch.allowance()) == share * is_open.count(open => open)
 
   if stretches.size > 0 { equal_shares(stretches[1..], is_open[1..], share) }
+}
+
+spec fn has_bounds<T: Ordered + Owned>(fences: [T], known: Progress<T>) -> Bool {
+  match known {
+    :settled(item) => fences.has(item)
+    :open(bracket) => fences.has(bracket.low) and fences.has(bracket.high)
+  }
+}
+
+spec fn is_opened<T: Ordered + Owned>(fences: [T], is_open: [Bool], known: Progress<T>) -> Bool {
+  known is not :open(bracket) or every at in 1..fences.size {
+    if bracket.low <= fences[at - 1] and fences[at] <= bracket.high {
+      at < is_open.size and is_open[at]
+    }
+  }
 }

@@ -1,6 +1,6 @@
 // What is known about one rank, and how to read that from a stream's marks.
 
-import ./marks { Mark, count_below, count_through, gap }
+import ./marks { Mark, are_in_sequence, count_below, count_through, gap }
 
 // The answer is greater than `low` and less than `high`. At most `candidates` items are.
 pub data Bracket<T: Owned> { low: T, high: T, candidates: Size }
@@ -19,12 +19,46 @@ pub spec fn Progress.is_true_of<T: Ordered + Owned>(self, items: [T], position: 
   }
 }
 
+// The positions in a full sort of `items` whose items could be the answer, as a start and an end.
+pub spec fn Progress.span<T: Ordered + Owned>(self, items: [T]) -> (Int, Int) {
+  match self {
+    :settled(item) => (count_below(items, item), count_through(items, item))
+    :open(bracket) => (count_through(items, bracket.low), count_below(items, bracket.high))
+  }
+}
+
+// Whether `span` has an exact mark at or below `position`, and one at or above it. Such marks have
+// to settle the position, or else be ruled out themselves.
+pub spec fn pins<T: Owned>(marks: [Mark<T>], position: Int, span: (Int, Int)) -> Bool {
+  (any mark in marks { is_exact(mark) and span.0 <= mark.earliest <= position })
+    and any mark in marks {
+      is_exact(mark) and position < mark.earliest + mark.copies <= span.1
+    }
+}
+
+pub spec fn is_exact<T: Owned>(mark: Mark<T>) -> Bool {
+  mark.earliest == mark.latest and mark.copies >= 1
+}
+
 // Returns what ascending marks show about the item at `position` in a full sort. Returns none if
 // they neither settle it nor bound it on both sides.
 pub fn locate<T: Ordered + Owned + Copy>(marks: [Mark<T>], position: Size) -> Progress<T>? {
   claim every items: List<T> {
     if result is some(found) and every mark in marks { mark.is_true_of(items) } {
       found.is_true_of(items, position)
+    }
+  }
+
+  claim every span: (Int, Int), count: Size {
+    if are_in_sequence(marks, count) and pins(marks, position, span) {
+      result is some(found)
+        and if found is :open(bracket) {
+          bracket.candidates < span.1 - span.0
+            and (any low in marks {
+              low.item == bracket.low and span.0 < low.earliest + low.copies
+            })
+            and any high in marks { high.item == bracket.high and high.latest < span.1 }
+        }
     }
   }
 
@@ -49,6 +83,31 @@ pub fn Progress.follows<T: Ordered + Owned>(self, earlier: Progress<T>) -> Bool 
     (:open(before), :settled(now)) => before.low < now < before.high
     (:open(before), :open(now)) => {
       before.low <= now.low and now.high <= before.high and now.candidates < before.candidates
+    }
+  }
+}
+
+pub proof fn pinned_rank_advances<T: Ordered + Owned + Copy>(
+  marks: [Mark<T>],
+  position: Size,
+  items: [T],
+  earlier: Progress<T>,
+) {
+  require items.size <= 1 << 56,
+    are_in_sequence(marks, items.size),
+    every mark in marks { mark.is_true_of(items) }
+  claim if earlier.is_true_of(items, position) and pins(marks, position, earlier.span(items)) {
+    locate(marks, position) is some(found) and found.follows(earlier)
+  }
+
+  if earlier.is_true_of(items, position)
+      and pins(marks, position, earlier.span(items))
+      and locate(marks, position) is some(found) {
+    prove found.is_true_of(items, position)
+    prove if found is :open(bracket) {
+      earlier.span(items).0 < found.span(items).0
+        and found.span(items).1 < earlier.span(items).1
+        and bracket.candidates < earlier.span(items).1 - earlier.span(items).0
     }
   }
 }

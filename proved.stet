@@ -1,7 +1,7 @@
 // Laws about whole passes, in terms of a full sort. This file is only here for its proofs, and the
 // package's users can't import it.
 import ./marks { count_below, count_through }
-import ./reread { Finder, Outcome }
+import ./reread { Finder, Outcome, are_true }
 
 // Whatever the earlier passes were fed, one that's accepted agrees with a full sort of its items.
 pub fn read_all(edit finder: Finder<Int>, items: [Int]) -> Outcome<Int> {
@@ -22,6 +22,29 @@ pub fn read_all(edit finder: Finder<Int>, items: [Int]) -> Outcome<Int> {
     }
   }
 
+  // A rank stays settled, and one that's still open has fewer candidates.
+  claim if succeeds {
+    every i, before in old finder.progress {
+      match finder.progress[i] {
+        :settled(_) => before is :open(_) or before == finder.progress[i]
+        :open(now) => before is :open(wider) and now.candidates < wider.candidates
+      }
+    }
+  }
+
+  // These two carry what's known from one pass to the next.
+  claim if succeeds {
+    finder.count is some(count)
+      and count == items.size
+      and are_true(finder.progress, finder.ranks, items)
+  }
+
+  claim if old finder.count is some(count)
+      and count == items.size
+      and are_true(old finder.progress, old finder.ranks, items) {
+    succeeds
+  }
+
   finder.restart_pass()
   for at, item in items {
     invariant finder.fed() == items[..at]
@@ -31,6 +54,14 @@ pub fn read_all(edit finder: Finder<Int>, items: [Int]) -> Outcome<Int> {
 
   proof counts_place_a_bound(items)
   finder.end_pass()
+}
+
+// The same items in any order are never rejected, so rereading them always makes progress.
+pub fn read_twice(edit finder: Finder<Int>, items: [Int], replay: [Int]) {
+  claim if is_permutation(replay, items) { succeeds }
+
+  _ = read_all(edit finder, items) catch _ { return }
+  _ = read_all(edit finder, replay)
 }
 
 proof fn counts_place_a_bound(items: [Int]) {

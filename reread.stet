@@ -10,7 +10,7 @@
 pub module
 
 import ./pass { Pass, choose_pivots }
-import ./progress { locate }
+import ./progress { locate, pinned_rank_advances }
 import ./ranks
 
 pub type Rank = ranks.Rank
@@ -80,6 +80,7 @@ pub type Finder<T: Ordered + Owned + Copy> {
   claim every rank in @ranks { rank.is_valid() }
   claim @progress.size == if @count is none { 0 } else { @ranks.size }
   claim @memory_limit >= min_memory_per_rank * max(@ranks.size, 1)
+  claim every known in @progress { @pass.watches(known) }
   claim @pivots.size <= @ranks.size
   claim @pass.allowance() + 3 * @ranks.size <= @memory_limit
 
@@ -142,6 +143,12 @@ pub fn Finder.end_pass(edit self) -> Outcome<T> fails Rejection {
     @count is some(accepted) and accepted == (old self).fed().size
   }
 
+  claim if old @count is some(expected)
+      and expected == (old self).fed().size
+      and are_true(old @progress, @ranks, (old self).fed()) {
+    succeeds
+  }
+
   claim if fails { identical(self, Finder { ..old self, pass: @pass }) }
   claim @fed() == [] and @ranks == old @ranks and @memory_limit == old @memory_limit
   claim if succeeds { are_true(@progress, @ranks, (old self).fed()) }
@@ -168,7 +175,7 @@ pub fn Finder.end_pass(edit self) -> Outcome<T> fails Rejection {
   @pivots = choose_pivots(@progress, samples)
   @passes += 1
   @count = count
-  @pass = @new_pass()
+  @pass = Pass.next(@progress, @pivots, summary_memory(@ranks, @memory_limit), u64(@passes))
 
   if @progress.any(known => known is :open(_)) { return :read_again(@progress) }
   :done(@progress.filter_map(known => if known is :settled(item) { some(item) } else { none }))
@@ -195,12 +202,18 @@ fn advance<T: Ordered + Owned + Copy>(
 ) -> List<Progress<T>> fails Rejection {
   require every rank in ranks { rank.is_valid() }
   require earlier.size <= ranks.size
+  claim if are_true(earlier, ranks, old ended.items)
+      and every known in earlier { (old ended).watches(known) } {
+    succeeds
+  }
+
   claim if succeeds { are_true(result, ranks, old ended.items) }
   claim if succeeds {
     every i, before in earlier { result[i].follows(before) }
   }
 
   count = ended.count
+  spec items = ended.items
   marks = ended.into_marks()
   var known = List<Progress<T>>()
   for i, rank in ranks {
@@ -208,6 +221,7 @@ fn advance<T: Ordered + Owned + Copy>(
     found = locate(marks, position)
     if earlier.get(i) is some(before) {
       // The same items would have put the rank in a stretch that has a summary, or on a fence.
+      proof pinned_rank_advances(marks, position, items, before)
       if not (found is some(now) and now.follows(before)) { fail :items_changed }
     }
 
