@@ -9,6 +9,8 @@
 // bracket, it's a pivot: one more fence in the next pass, which splits the bracket as in
 // quickselect.
 
+part proofs/pass
+
 import random
 import ./marks { Mark, are_in_sequence, count_below, count_through, spans }
 import ./progress { Progress, is_exact, pins }
@@ -32,48 +34,6 @@ pub type Pass<T: Ordered + Owned + Copy> {
   claim every at, stretch in @stretches { stretch.has_seen(in_stretch(@items, @fences, at)) }
   claim every stretch in @stretches { stretch.sample is none or stretch.summary is not none }
 
-// The most items that the pass can ever hold.
-pub spec fn Pass.allowance(self) -> Int {
-  @fences.size + @stretches.sum(stretch => stretch.allowance())
-}
-
-// Whether the pass has a fence on this answer, or on these bounds with summaries between them.
-pub spec fn Pass.watches(self, known: Progress<T>) -> Bool {
-  match known {
-    :settled(item) => @fences.has(item)
-    :open(bracket) => {
-      @fences.has(bracket.low) and @fences.has(bracket.high) and every at in 1..@fences.size {
-        if bracket.low <= @fences[at - 1] and @fences[at] <= bracket.high {
-          @stretches[at].summary is not none
-        }
-      }
-    }
-  }
-}
-
-spec fn Stretch.allowance(self) -> Int {
-  if @summary is some(summary) { summary.capacity + 1 } else { 0 }
-}
-
-spec fn ascends<T: Ordered>(fences: [T]) -> Bool {
-  every j in 0..fences.size {
-    every i in 0..j { fences[i] < fences[j] }
-  }
-}
-
-spec fn is_in_stretch<T: Ordered>(item: T, fences: [T], at: Int) -> Bool {
-  (not (0 < at <= fences.size) or fences[at - 1] < item)
-    and (not (0 <= at < fences.size) or item < fences[at])
-}
-
-spec fn in_stretch<T: Ordered>(items: [T], fences: [T], at: Int) -> [T] {
-  items.filter(item => is_in_stretch(item, fences, at))
-}
-
-spec fn Stretch.has_seen(self, items: [T]) -> Bool {
-  @count == items.size and (@summary is not some(summary) or summary.items() == items)
-}
-
 // Starts a pass that summarizes everything, in a `memory` of that many items.
 pub fn Pass.first(memory: Int) -> Pass<T> {
   claim result.items == [] and result.allowance() <= memory
@@ -90,7 +50,6 @@ pub fn Pass.next(known: [Progress<T>], pivots: [T], memory: Int, seed: u64) -> P
 
   var fences = copy pivots
   for done, progress in known {
-    invariant fences.size <= pivots.size + 2 * done
     invariant every earlier in known[..done] { has_bounds(fences, earlier) }
 
     match progress {
@@ -107,18 +66,10 @@ pub fn Pass.next(known: [Progress<T>], pivots: [T], memory: Int, seed: u64) -> P
 
   var is_open = List.filled(fences.size + 1, false)
   for done, progress in known {
-    invariant is_open.size == fences.size + 1
     invariant every earlier in known[..done] { is_opened(fences, is_open, earlier) }
 
     :open(bracket) = progress else continue
-    first = place(fences, bracket.low)
-    for at in first..place(fences, bracket.high) {
-      invariant is_open.size == fences.size + 1
-      invariant every earlier in known[..done] { is_opened(fences, is_open, earlier) }
-      invariant every i in first..at { is_open[i + 1] }
-
-      is_open[at + 1] = true
-    }
+    for at in place(fences, bracket.low)..place(fences, bracket.high) { is_open[at + 1] = true }
   }
 
   Pass.fenced(fences, is_open, memory, seed)
@@ -251,111 +202,32 @@ fn append_shifted<T: Owned + Copy>(
   for mark in take more { marks.push(mark.shifted(below)) }
 }
 
+// The claims above are written in terms of these definitions, which are never compiled.
+
+// The most items that the pass can ever hold.
+pub spec fn Pass.allowance(self) -> Int {
+  @fences.size + @stretches.sum(stretch => stretch.allowance())
+}
+
+// Whether the pass has a fence on this answer, or on these bounds with summaries between them.
+pub spec fn Pass.watches(self, known: Progress<T>) -> Bool {
+  match known {
+    :settled(item) => @fences.has(item)
+    :open(bracket) => {
+      @fences.has(bracket.low) and @fences.has(bracket.high) and every at in 1..@fences.size {
+        if bracket.low <= @fences[at - 1] and @fences[at] <= bracket.high {
+          @stretches[at].summary is not none
+        }
+      }
+    }
+  }
+}
+
 // Whether the marks pin each position up to `end` that the pass was watching for.
 pub spec fn pins_all<T: Ordered + Owned + Copy>(marks: [Mark<T>], pass: Pass<T>, end: Int) -> Bool {
   every known: Progress<T>, position: Size {
     if position < end and pass.watches(known) and known.is_true_of(pass.items, position) {
       pins(marks, position, known.span(pass.items))
-    }
-  }
-}
-
-// Whether the first and the last of the positions start..end have exact marks.
-spec fn has_ends<T: Owned>(marks: [Mark<T>], start: Int, end: Int) -> Bool {
-  start == end
-    or ((any mark in marks { is_exact(mark) and mark.earliest == start })
-      and any mark in marks { is_exact(mark) and mark.earliest + mark.copies == end })
-}
-
-proof fn pins_stretch<T: Ordered + Owned + Copy>(
-  before: [Mark<T>],
-  marks: [Mark<T>],
-  pass: Pass<T>,
-  at: Int,
-) {
-  require 0 <= at <= pass.fences.size, before.is_prefix_of(marks)
-
-  spec start = count_before(pass.items, pass.fences, at)
-  spec end = start + pass.stretches[at].count
-
-  require pins_all(before, pass, start)
-  require pass.stretches[at].summary is none or has_ends(marks, start, end)
-
-  claim pins_all(marks, pass, end)
-
-  stretch_counts(pass.items, pass.fences, at)
-  prove every known: Progress<T>, position: Size {
-    if start <= position < end and pass.watches(known) and known.is_true_of(pass.items, position) {
-      pass.stretches[at].summary is not none
-        and known.span(pass.items).0 <= start
-        and end <= known.span(pass.items).1
-    }
-  }
-}
-
-proof fn pins_fence<T: Ordered + Owned + Copy>(before: [Mark<T>], fence: Mark<T>, pass: Pass<T>) {
-  require fence.earliest == fence.latest == count_below(pass.items, fence.item)
-  require fence.earliest + fence.copies == count_through(pass.items, fence.item)
-  require pins_all(before, pass, fence.earliest)
-  claim pins_all(before + [fence], pass, fence.earliest + fence.copies)
-}
-
-// How many items are below the stretch at `at`.
-spec fn count_before<T: Ordered>(items: [T], fences: [T], at: Int) -> Int {
-  if at <= 0 {
-    0
-  } else if at <= fences.size {
-    count_through(items, fences[at - 1])
-  } else {
-    items.size
-  }
-}
-
-// A count within a stretch becomes one within the stream by adding what's below the stretch.
-proof fn stretch_counts<T: Ordered>(items: [T], fences: [T], at: Int) {
-  require ascends(fences), 0 <= at <= fences.size
-
-  spec inside = in_stretch(items, fences, at)
-  spec before = count_before(items, fences, at)
-  claim every item in inside {
-    count_below(items, item) == before + count_below(inside, item)
-      and count_through(items, item) == before + count_through(inside, item)
-  }
-
-  claim if at == fences.size { items.size == before + inside.size }
-  claim if at < fences.size {
-    count_below(items, fences[at]) == before + inside.size
-      and count_through(items, fences[at])
-        == before + inside.size + items.count(item => item == fences[at])
-  }
-}
-
-proof fn equal_shares<T: Ordered + Owned + Copy>(
-  stretches: [Stretch<T>],
-  is_open: [Bool],
-  share: Int,
-) {
-  require stretches.size == is_open.size
-  require every at, stretch in stretches {
-    stretch.allowance() == if is_open[at] { share } else { 0 }
-  }
-
-  claim stretches.sum(stretch => stretch.allowance()) == share * is_open.count(open => open)
-
-  if stretches.size > 0 { equal_shares(stretches[1..], is_open[1..], share) }
-}
-
-spec fn has_bounds<T: Ordered + Owned>(fences: [T], known: Progress<T>) -> Bool {
-  match known {
-    :settled(item) => fences.has(item)
-    :open(bracket) => fences.has(bracket.low) and fences.has(bracket.high)
-  }
-}
-
-spec fn is_opened<T: Ordered + Owned>(fences: [T], is_open: [Bool], known: Progress<T>) -> Bool {
-  known is not :open(bracket) or every at in 1..fences.size {
-    if bracket.low <= fences[at - 1] and fences[at] <= bracket.high {
-      at < is_open.size and is_open[at]
     }
   }
 }

@@ -81,7 +81,5 @@ proof fn sorted_counts(in_order: [Int], at: Int, bound: Int) {
   claim (in_order[at] < bound) == (at < count_below(in_order, bound))
   claim (in_order[at] <= bound) == (at < count_through(in_order, bound))
 
-  prove in_order == in_order[..at] + [in_order[at]] + in_order[at + 1..]
   prove every item in in_order[..at] { item <= in_order[at] }
-  prove every item in in_order[at + 1..] { item >= in_order[at] }
 }

@@ -97,8 +97,6 @@ fn needed_marks<T: Owned>(marks: [Mark<T>], max_gap: Size) -> List<Int> {
 
   var needed: List<Int> = [0], previous = 0
   for at in 1..marks.size - 1 {
-    invariant are_ascending_indexes(needed, at) and needed.first() == 0
-
     if gap(marks[previous], marks[at + 1]) > max_gap {
       needed.push(at)
       previous = at
@@ -116,8 +114,6 @@ fn keep_only<T: Owned>(edit marks: List<Mark<T>>, indexes: [Int]) {
   }
 
   for kept, at in indexes {
-    invariant marks.size == old marks.size
-    invariant not is_sound or every i in 0..kept { identical(marks[i], (old marks)[indexes[i]]) }
     invariant not is_sound
       or every i in kept..indexes.size { identical(marks[indexes[i]], (old marks)[indexes[i]]) }
 
