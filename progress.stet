@@ -82,7 +82,7 @@ pub fn Progress.follows<T: Ordered + Owned>(self, earlier: Progress<T>) -> Bool 
     (:settled(_), :open(_)) => false
     (:open(before), :settled(now)) => before.low < now < before.high
     (:open(before), :open(now)) => {
-      before.low <= now.low and now.high <= before.high and now.candidates < before.candidates
+      before.low < now.low and now.high < before.high and now.candidates < before.candidates
     }
   }
 }

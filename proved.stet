@@ -22,12 +22,15 @@ pub fn read_all(edit finder: Finder<Int>, items: [Int]) -> Outcome<Int> {
     }
   }
 
-  // A rank stays settled, and one that's still open has fewer candidates.
+  // A rank stays settled, and one that's still open has tighter bounds and fewer candidates.
   claim if succeeds {
     every i, before in old finder.progress {
       match finder.progress[i] {
         :settled(_) => before is :open(_) or before == finder.progress[i]
-        :open(now) => before is :open(wider) and now.candidates < wider.candidates
+        :open(now) => before is :open(wider)
+          and wider.low < now.low
+          and now.high < wider.high
+          and now.candidates < wider.candidates
       }
     }
   }

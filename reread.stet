@@ -13,8 +13,13 @@ import ./pass { Pass, choose_pivots }
 import ./progress { locate, pinned_rank_advances }
 import ./ranks
 
+// One of :smallest(n), :largest(n), :low_median, :high_median and :quantile(part, whole).
 pub type Rank = ranks.Rank
+
+// A rank is either :settled(item) or :open(bracket).
 pub type Progress<T: Owned> = progress.Progress<T>
+
+// The answer is strictly between `low` and `high`, as at most `candidates` items are.
 pub type Bracket<T: Owned> = progress.Bracket<T>
 
 // The least memory limit is this many items for each rank.
@@ -30,7 +35,7 @@ pub type Outcome<T: Owned> = done(List<T>) | read_again(List<Progress<T>>)
 pub type SetupError = invalid_rank(Rank) | too_little_memory(Shortfall)
 pub data Shortfall { memory_limit: Int, needed: Int }
 
-// An item is or contains a NaN. It has no place in the order, and would spoil the other items'.
+// An item is or contains a NaN. It has no place in the order, so it would make other ranks wrong.
 pub data Unordered {}
 
 // Why a pass was thrown away.
@@ -65,6 +70,7 @@ Rejection is Shown {
   }
 }
 
+// A search for some ranks of one stream.
 pub type Finder<T: Ordered + Owned + Copy> {
   pub readonly ranks: List<Rank>,
   pub readonly memory_limit: Int,
@@ -101,7 +107,10 @@ pub spec fn are_true<T: Ordered + Owned>(known: [Progress<T>], ranks: [Rank], it
 pub fn Finder.new(ranks: [Rank], memory_limit: Int) -> Finder<T> fails SetupError {
   claim succeeds == (ranks.all(rank => rank.is_valid()) and memory_limit >= 32 * max(ranks.size, 1))
   claim if succeeds {
-    result.ranks == ranks and result.count is none and result.fed() == []
+    result.ranks == ranks
+      and result.memory_limit == memory_limit
+      and result.count is none
+      and result.fed() == []
   }
 
   if ranks.first_where(rank => not rank.is_valid()) is some(rank) { fail :invalid_rank(rank) }
@@ -135,33 +144,34 @@ pub fn Finder.add(edit self, item: T) fails Unordered {
 // Ends this pass, and returns the answers or asks for another. If it fails, the pass is thrown away
 // and the earlier ones still count.
 pub fn Finder.end_pass(edit self) -> Outcome<T> fails Rejection {
-  claim if old @count is some(expected) and (old self).fed().size != expected {
-    fails :wrong_count(_)
+  spec items = (old self).fed()
+  claim @fed() == [] and @ranks == old @ranks and @memory_limit == old @memory_limit
+  claim if fails { identical(self, Finder { ..old self, pass: @pass }) }
+
+  // A first pass only has to be long enough. A replay has to agree with what's known.
+  claim match old @count {
+    none => succeeds == every rank in @ranks { rank.position(old @pass.count) is not none }
+    some(expected) => if items.size != expected {
+      fails :wrong_count(_)
+    } else {
+      succeeds or not are_true(old @progress, @ranks, items)
+    }
   }
 
   claim if succeeds {
-    @count is some(accepted) and accepted == (old self).fed().size
+    @count is some(accepted) and accepted == items.size and are_true(@progress, @ranks, items)
   }
 
-  claim if old @count is some(expected)
-      and expected == (old self).fed().size
-      and are_true(old @progress, @ranks, (old self).fed()) {
-    succeeds
+  claim if succeeds {
+    every i, before in old @progress { @progress[i].follows(before) }
   }
 
-  claim if fails { identical(self, Finder { ..old self, pass: @pass }) }
-  claim @fed() == [] and @ranks == old @ranks and @memory_limit == old @memory_limit
-  claim if succeeds { are_true(@progress, @ranks, (old self).fed()) }
   claim if succeeds {
     match result {
       :done(answers) => answers.size == @progress.size
         and every i, answer in answers { @progress[i] == :settled(answer) }
       :read_again(known) => known == @progress and known.any(one => one is :open(_))
     }
-  }
-
-  claim if succeeds {
-    every i, before in old @progress { @progress[i].follows(before) }
   }
 
   var ended = replace(edit @pass, @new_pass())
@@ -205,6 +215,10 @@ fn advance<T: Ordered + Owned + Copy>(
   claim if are_true(earlier, ranks, old ended.items)
       and every known in earlier { (old ended).watches(known) } {
     succeeds
+  }
+
+  claim if earlier.is_empty() {
+    succeeds == every rank in ranks { rank.position(old ended.count) is not none }
   }
 
   claim if succeeds { are_true(result, ranks, old ended.items) }
