@@ -83,6 +83,4 @@ proof fn sorted_counts(in_order: [Int], at: Int, bound: Int) {
   require in_order.sorted((a, b) => a < b), 0 <= at < in_order.size
   claim (in_order[at] < bound) == (at < count_below(in_order, bound))
   claim (in_order[at] <= bound) == (at < count_through(in_order, bound))
-
-  prove every item in in_order[..at] { item <= in_order[at] }
 }
