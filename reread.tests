@@ -15,9 +15,13 @@ fn find<T: Ordered + Owned + Copy>(items: [T], ranks: [Rank], memory_limit: Int)
 
 // Finds the items at `positions`, and checks every pass against a full sort. Each pass reverses the
 // order of the one before. Returns how many passes it took.
-fn checked_search(take items: List<Int>, positions: [Int], memory_limit: Int) -> Int {
+fn checked_search<T: Ordered + Owned + Copy>(
+  take items: List<T>,
+  positions: [Int],
+  memory_limit: Int,
+) -> Int {
   in_order = items.sorted()
-  var finder = Finder<Int>.new(positions.map(at => Rank.smallest(at + 1)), memory_limit)
+  var finder = Finder<T>.new(positions.map(at => Rank.smallest(at + 1)), memory_limit)
   var actual = List.filled(positions.size, items.size), reported = copy actual, passes = 0
   loop {
     for item in items {
@@ -112,6 +116,49 @@ test "items can be of any ordered type" {
   expect find(versions, [:low_median], 32) == [Version { major: 1, label: "50" }]
 }
 
+// Searches a stream that has the `awkward` items many times over, among `ordinary` ones, which are
+// too many to fit. It looks for each awkward item, and for one rank at random.
+fn check_mixed_stream<T: Ordered + Owned + Copy>(awkward: [T], ordinary: fn(Int) -> T, seed: u16) {
+  var rng = random.new(u64(seed)), items = copy awkward
+  for _ in 0..400 {
+    items.push(
+      if rng.below(3) == 0 and rng.choice(awkward) is some(item) {
+        item
+      } else {
+        ordinary(rng.below(300))
+      }
+    )
+  }
+
+  rng.shuffle(edit items)
+  var positions = awkward.map(one => items.count(item => item < one))
+  positions.push(rng.below(items.size))
+  for at in positions { _ = checked_search(items, [at], min_memory_per_rank) }
+  _ = checked_search(items, positions, min_memory_per_rank * positions.size)
+}
+
+test "texts agree with a full sort" (text: Text, seed: u16) {
+  awkward: List<Text> = [text, "", "1", "10", "é", "e\u{301}", "\u{10ffff}"]
+  check_mixed_stream(awkward, n => "{n}", seed)
+}
+
+test "floats agree with a full sort" (bits: u64, seed: u16) {
+  drawn = F64.from_bits(bits)
+  var awkward: List<F64> = [0.0, -0.0, F64.from_bits(1), F64.infinity(), -F64.infinity()]
+  if not drawn.is_nan() { awkward.push(drawn) }  // Refusing a NaN has its own test.
+  check_mixed_stream(awkward, n => F64(n - 150) / 7.0, seed)
+}
+
+test "records agree with a full sort" (version: Version, seed: u16) {
+  awkward = [version, Version { ..version, label: "" }, Version { major: 1, label: "" }]
+  check_mixed_stream(awkward, n => Version { major: n % 3, label: "{n / 3}" }, seed)
+}
+
+test "tuples that are equal but for the sign of a zero agree with a full sort" (seed: u16) {
+  awkward = [(0.0, 50), (-0.0, 50), (-0.0, 51)]
+  check_mixed_stream(awkward, n => (if n % 2 == 0 { 0.0 } else { -0.0 }, n / 3), seed)
+}
+
 test "the ends of a type's range are ordinary items" {
   (least, most) = (Int.min_value(), Int.max_value())
   expect find([most, least, most, 0], [:smallest(1), :high_median], most) == [least, most]
@@ -196,4 +243,21 @@ test "a NaN is refused and isn't counted, but an infinity is an ordinary item" {
 
   var pairs = Finder<(Int, F64)>.new([:low_median], 32)
   expect pairs.add((1, 0.0 / 0.0)) fails Unordered {}
+}
+
+test "NaNs that are refused in the middle of a search leave no trace" {
+  items = arranged(:shuffled, 2000).map(n => F64(n))
+  var finder = Finder<F64>.new([:low_median], 32), undisturbed = copy finder
+  loop {
+    for at, item in items {
+      if at % 7 == 0 { expect finder.add(0.0 / 0.0) fails Unordered {} }
+      finder.add(item)
+    }
+
+    outcome = finder.end_pass()
+    expect outcome == undisturbed.read(items)
+    if outcome is :done(_) { break }
+  }
+
+  expect finder.progress == [:settled(999.0)]
 }
