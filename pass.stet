@@ -98,7 +98,7 @@ fn place<T: Ordered>(fences: [T], item: T) -> Int { fences.partition_point(fence
 
 // Returns how many items are in memory.
 pub fn Pass.held(self) -> Int {
-  claim result <= @allowance()
+  claim result == @stored().size and result <= @allowance()
 
   @fences.size + @stretches.sum(stretch => {
     (stretch.summary?.held() else 0) + Int(stretch.sample is not none)
@@ -203,6 +203,14 @@ fn append_shifted<T: Owned + Copy>(
 }
 
 // The claims above are written in terms of these definitions, which are never compiled.
+
+// The items that are in memory.
+pub spec fn Pass.stored(self) -> [T] { @fences + @stretches.flat_map(stretch => stretch.stored()) }
+
+spec fn Stretch.stored(self) -> [T] {
+  (if @summary is some(summary) { summary.stored() } else { [] })
+    + if @sample is some(item) { [item] } else { [] }
+}
 
 // The most items that the pass can ever hold.
 pub spec fn Pass.allowance(self) -> Int {

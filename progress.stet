@@ -7,6 +7,14 @@ pub data Bracket<T: Owned> { low: T, high: T, candidates: Size }
 
 pub type Progress<T: Owned> = settled(T) | open(Bracket<T>)
 
+// The items that this keeps in memory.
+pub spec fn Progress.stored(self) -> [T] {
+  match self {
+    :settled(item) => [item]
+    :open(bracket) => [bracket.low, bracket.high]
+  }
+}
+
 // Whether this is so of the item at `position` in a full sort of `items`.
 pub spec fn Progress.is_true_of<T: Ordered + Owned>(self, items: [T], position: Int) -> Bool {
   match self {

@@ -93,6 +93,11 @@ pub type Finder<T: Ordered + Owned + Copy> {
 // The items of the pass that's under way.
 pub spec fn Finder.fed(self) -> [T] { @pass.items }
 
+// The items that are in memory, with an entry for each copy.
+pub spec fn Finder.stored(self) -> [T] {
+  @pass.stored() + @pivots + @progress.flat_map(known => known.stored())
+}
+
 // Whether `known` is true of each of the `ranks` in a full sort of `items`.
 pub spec fn are_true<T: Ordered + Owned>(known: [Progress<T>], ranks: [Rank], items: [T]) -> Bool {
   known.size == ranks.size and every i, rank in ranks {
@@ -126,7 +131,7 @@ fn summary_memory(ranks: [Rank], memory_limit: Int) -> Int {
 
 // Returns how many items are in memory now, bounds and answers included.
 pub fn Finder.held(self) -> Int {
-  claim result <= @memory_limit
+  claim result == @stored().size and result <= @memory_limit
 
   @pass.held() + @pivots.size + @progress.sum(known => if known is :open(_) { 2 } else { 1 })
 }

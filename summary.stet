@@ -24,6 +24,9 @@ pub type Summary<T: Ordered + Owned + Copy> {
 // Every item that has been added, in that order.
 pub spec fn Summary.items(self) -> [T] { @marked + @batch }
 
+// The items that are in memory.
+pub spec fn Summary.stored(self) -> [T] { @marks.map(mark => mark.item) + @batch }
+
 pub fn Summary.new(capacity: Capacity) -> Summary<T> {
   claim result.items() == [] and result.capacity == capacity
 
@@ -32,7 +35,7 @@ pub fn Summary.new(capacity: Capacity) -> Summary<T> {
 
 // Returns how many items are in memory.
 pub fn Summary.held(self) -> Int {
-  claim 0 <= result <= @capacity
+  claim result == @stored().size and result <= @capacity
 
   @marks.size + @batch.size
 }
