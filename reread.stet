@@ -125,8 +125,9 @@ pub fn Finder.new(ranks: [Rank], memory_limit: Int) -> Finder<T> fails SetupErro
   Finder { ranks, memory_limit, pass: Pass.first(summary_memory(ranks, memory_limit)) }
 }
 
+// A search for no ranks needs a reserve too, since a new sample is copied before the old one goes.
 fn summary_memory(ranks: [Rank], memory_limit: Int) -> Int {
-  memory_limit - reserved_per_rank * ranks.size
+  memory_limit - reserved_per_rank * max(ranks.size, 1)
 }
 
 // Returns how many items are in memory now, bounds and answers included.

@@ -1,5 +1,4 @@
 import random
-import sim
 import ./helpers { Order, arranged }
 
 fn Finder.read(edit self, items: [T]) -> Outcome<T> {
@@ -261,34 +260,4 @@ test "NaNs that are refused in the middle of a search leave no trace" {
   }
 
   expect finder.progress == [:settled(999.0)]
-}
-
-// An item this heavy outweighs all of a small finder's own lists, so bytes can be read as items.
-const heavy_bytes = 1 << 15
-
-fn heavy(n: u8) -> List<u8> { List.filled(heavy_bytes, n) }
-
-// Counts the items that are really there, whatever fields they're in, by weighing a copy.
-fn Finder.weighed_items(self) -> Int {
-  var copies = List<Finder<T>>()
-  bytes = sim.bytes_allocated(() => copies.push(self))
-  expect copies.size == 1
-  bytes / heavy_bytes
-}
-
-test "held() counts every item that a finder really holds" {
-  items = arranged(each(Order.all), 200)
-  var finder = Finder<List<u8>>.new([:smallest(1), :quantile(1, 3), :quantile(2, 3)], 96)
-  loop {
-    for n in items {
-      finder.add(heavy(u8(n)))
-      expect finder.held() == finder.weighed_items()
-    }
-
-    outcome = finder.end_pass()
-    expect finder.held() == finder.weighed_items()
-    if outcome is :done(_) { break }
-  }
-
-  expect finder.passes > 1
 }

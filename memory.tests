@@ -1,0 +1,72 @@
+// Checks the memory limit against the heap itself, so it doesn't rely on the package's own counts.
+// A test can't see the heap's peak, so test/memory.sh measures the `pub` functions for that.
+import sim
+import ./helpers { Order, arranged }
+import ./reread { Finder, Rank }
+
+// An item this heavy outweighs all of a small finder's own lists, so bytes can be read as items.
+const heavy_bytes = 1 << 16
+
+type Heavy = List<Int>
+
+fn heavy_item() -> Heavy { List.filled(heavy_bytes / 8, 0) }
+
+fn spread_ranks(count: Size) -> List<Rank> {
+  List.filled_by(count, i => Rank.quantile(i + 1, count + 1))
+}
+
+// The one `item` is reused, so the caller holds exactly one item throughout.
+fn feed(edit finder: Finder<Heavy>, edit item: Heavy, numbers: [Int]) {
+  for n in numbers {
+    item[0] = n
+    finder.add(item)
+  }
+}
+
+// Counts the items that are really there, whatever fields they're in, by weighing a copy.
+fn weighed_items(finder: Finder<Heavy>) -> Int {
+  var copies = List<Finder<Heavy>>()
+  bytes = sim.bytes_allocated(() => copies.push(finder))
+  expect copies.size == 1
+  bytes / heavy_bytes
+}
+
+test "held() counts every item that a finder really holds" {
+  numbers = arranged(each(Order.all), 200)
+  var finder = Finder<Heavy>.new(spread_ranks(2) + [:smallest(1)], 96), item = heavy_item()
+  loop {
+    for n in numbers {
+      feed(edit finder, edit item, [n])
+      expect finder.held() == weighed_items(finder)
+    }
+
+    outcome = finder.end_pass()
+    expect finder.held() == weighed_items(finder)
+    if outcome is :done(_) { break }
+  }
+
+  expect finder.passes > 1
+}
+
+// Searches streams of many lengths, so that some passes end with every summary full. Before each
+// pass that's accepted, one is restarted, and one is rejected for its count.
+pub fn search_heavy_items(rank_count: Size, memory_limit: Int) {
+  var item = heavy_item()
+  for count in 40..300 by 5 {
+    for order in Order.all {
+      numbers = arranged(order, count)
+      var finder = Finder<Heavy>.new(spread_ranks(rank_count), memory_limit)
+      loop {
+        feed(edit finder, edit item, numbers)
+        finder.restart_pass()
+        if finder.passes > 0 {
+          feed(edit finder, edit item, numbers[1..])
+          expect finder.end_pass() fails :wrong_count(_)
+        }
+
+        feed(edit finder, edit item, numbers)
+        if finder.end_pass() is :done(_) { break }
+      }
+    }
+  }
+}
