@@ -36,7 +36,7 @@ pub type Pass<T: Ordered + Owned + Copy> {
 
 // Starts a pass that summarizes everything, in a `memory` of that many items.
 pub fn Pass.first(memory: Int) -> Pass<T> {
-  claim result.items == [] and result.allowance() <= memory
+  claim result.items == [] and result.stored().size == 0 and result.allowance() <= memory
 
   Pass.fenced([], [true], memory, 0)
 }
@@ -44,7 +44,7 @@ pub fn Pass.first(memory: Int) -> Pass<T> {
 // Starts a pass that summarizes what's inside the open brackets. The summaries share `memory`.
 // Each pass needs a new `seed`, or an unlucky draw would be repeated.
 pub fn Pass.next(known: [Progress<T>], pivots: [T], memory: Int, seed: u64) -> Pass<T> {
-  claim result.items == []
+  claim result.items == [] and result.stored().size <= pivots.size + 2 * known.size
   claim result.allowance() <= max(memory, 0) + pivots.size + 2 * known.size
   claim every progress in known { result.watches(progress) }
 
@@ -61,6 +61,8 @@ pub fn Pass.next(known: [Progress<T>], pivots: [T], memory: Int, seed: u64) -> P
     }
   }
 
+  // The fences keep to their share of the memory even before the repeats are removed.
+  prove fences.size <= pivots.size + 2 * known.size
   fences.sort()
   fences.dedup()
 
@@ -79,7 +81,7 @@ fn Pass.fenced(take fences: List<T>, is_open: [Bool], memory: Int, seed: u64) ->
   require every i in 1..fences.size { fences[i - 1] < fences[i] }
   require is_open.size == fences.size + 1
   claim result.items == [] and result.allowance() <= max(memory, 0) + old fences.size
-  claim result.fences == old fences
+  claim result.fences == old fences and result.stored().size == old fences.size
   claim every at, stretch in result.stretches { (stretch.summary is not none) == is_open[at] }
 
   open_count = is_open.count(open => open)
@@ -127,11 +129,14 @@ pub fn Pass.add(edit self, item: T) {
 
 // Removes the item that each open stretch drew, and returns them in ascending order.
 pub fn Pass.take_samples(edit self) -> List<T> {
-  claim @items == old @items
+  claim @items == old @items and @stored().size + result.size == (old self).stored().size
   claim every known: Progress<T> { @watches(known) == (old self).watches(known) }
 
   var samples = List<T>()
   for edit stretch in @stretches {
+    invariant @stretches.sum(one => one.stored().size) + samples.size
+      == (old @stretches).sum(one => one.stored().size)
+
     if stretch.sample.take() is some(item) { samples.push(item) }
   }
 
@@ -152,7 +157,7 @@ pub fn choose_pivots<T: Ordered + Owned + Copy>(known: [Progress<T>], samples: [
 // Returns the marks of the whole stream in ascending order, with an exact one for each fence.
 pub fn Pass.into_marks(take self) -> List<Mark<T>> {
   claim every mark in result { mark.is_true_of(old @items) }
-  claim are_in_sequence(result, old @items.size)
+  claim are_in_sequence(result, old @items.size) and result.size <= (old self).stored().size
   claim pins_all(result, old self, old @items.size)
 
   spec whole = self
@@ -164,6 +169,8 @@ pub fn Pass.into_marks(take self) -> List<Mark<T>> {
     invariant below == count_before(whole.items, whole.fences, at)
     invariant every mark in marks { mark.is_true_of(whole.items) }
     invariant are_in_sequence(marks, below)
+    invariant marks.size + fences_left.size
+      <= whole.fences.size + whole.stretches[..at].sum(done => done.stored().size)
     invariant pins_all(marks, whole, below)
 
     spec before_stretch = marks
@@ -205,7 +212,14 @@ fn append_shifted<T: Owned + Copy>(
 // The claims above are written in terms of these definitions, which are never compiled.
 
 // The items that are in memory.
-pub spec fn Pass.stored(self) -> [T] { @fences + @stretches.flat_map(stretch => stretch.stored()) }
+pub spec fn Pass.stored(self) -> [T] {
+  claim result.size == @fences.size + @stretches.sum(stretch => stretch.stored().size)
+  claim result.size <= @allowance()
+
+  proof stored_size(@stretches)
+
+  @fences + @stretches.flat_map(stretch => stretch.stored())
+}
 
 spec fn Stretch.stored(self) -> [T] {
   (if @summary is some(summary) { summary.stored() } else { [] })

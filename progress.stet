@@ -119,3 +119,10 @@ pub proof fn pinned_rank_advances<T: Ordered + Owned + Copy>(
     }
   }
 }
+
+pub proof fn stored_bounds<T: Owned>(known: [Progress<T>]) {
+  spec size = known.flat_map(one => one.stored()).size
+  claim size == known.sum(one => if one is :open(_) { 2 } else { 1 }) and size <= 2 * known.size
+
+  if known.size > 0 { stored_bounds(known[..known.size - 1]) }
+}

@@ -10,7 +10,7 @@
 pub module
 
 import ./pass { Pass, choose_pivots }
-import ./progress { locate, pinned_rank_advances }
+import ./progress { locate, pinned_rank_advances, stored_bounds }
 import ./ranks
 
 // One of :smallest(n), :largest(n), :low_median, :high_median and :quantile(part, whole).
@@ -88,13 +88,18 @@ pub type Finder<T: Ordered + Owned + Copy> {
   claim @memory_limit >= min_memory_per_rank * max(@ranks.size, 1)
   claim every known in @progress { @pass.watches(known) }
   claim @pivots.size <= @ranks.size
-  claim @pass.allowance() + 3 * @ranks.size <= @memory_limit
+  // Even a full pass leaves room for the bounds and pivots, and for the copies that a call makes.
+  claim @pass.allowance() + 9 * max(@ranks.size, 1) <= @memory_limit
 
 // The items of the pass that's under way.
 pub spec fn Finder.fed(self) -> [T] { @pass.items }
 
 // The items that are in memory, with an entry for each copy.
 pub spec fn Finder.stored(self) -> [T] {
+  claim result.size <= @pass.allowance() + 3 * @ranks.size
+
+  proof stored_bounds(@progress)
+
   @pass.stored() + @pivots + @progress.flat_map(known => known.stored())
 }
 
@@ -134,6 +139,7 @@ fn summary_memory(ranks: [Rank], memory_limit: Int) -> Int {
 pub fn Finder.held(self) -> Int {
   claim result == @stored().size and result <= @memory_limit
 
+  proof stored_bounds(@progress)
   @pass.held() + @pivots.size + @progress.sum(known => if known is :open(_) { 2 } else { 1 })
 }
 
@@ -145,6 +151,9 @@ pub fn Finder.add(edit self, item: T) fails Unordered {
 
   if item != item { fail Unordered {} }
   @pass.add(item)
+
+  // There was room for a new sample beside the one that it replaced.
+  prove @stored().size + 1 <= @memory_limit
 }
 
 // Ends this pass, and returns the answers or asks for another. If it fails, the pass is thrown away
@@ -180,6 +189,9 @@ pub fn Finder.end_pass(edit self) -> Outcome<T> fails Rejection {
     }
   }
 
+  // There's room for the new pass's three fences a rank, and then for two new bounds a rank. Until
+  // `ended` is gone, its items are only moved, into samples and marks.
+  prove @stored().size + (3 + 2) * @ranks.size <= @memory_limit
   var ended = replace(edit @pass, @new_pass())
   count = ended.count
   if @count is some(expected) and count != expected {
@@ -188,6 +200,10 @@ pub fn Finder.end_pass(edit self) -> Outcome<T> fails Rejection {
 
   samples = ended.take_samples()
   @progress = advance(@ranks, @progress, ended)
+
+  // Each rank has two bounds and a pivot. There's room for three more copies a rank, which are in
+  // turn its new pivot, its fences in the next pass, and its part of the outcome.
+  prove @pass.stored().size + samples.size + (3 + 3) * @ranks.size <= @memory_limit
   @pivots = choose_pivots(@progress, samples)
   @passes += 1
   @count = count
@@ -201,10 +217,14 @@ pub fn Finder.end_pass(edit self) -> Outcome<T> fails Rejection {
 pub fn Finder.restart_pass(edit self) {
   claim identical(self, Finder { ..old self, pass: @pass }) and @fed() == []
 
+  // There's room for the new pass's fences beside the old pass.
+  prove @stored().size + 3 * @ranks.size <= @memory_limit
   @pass = @new_pass()
 }
 
 fn Finder.new_pass(self) -> Pass<T> {
+  claim result.stored().size <= 3 * @ranks.size
+
   memory = summary_memory(@ranks, @memory_limit)
   if @count is none { return Pass.first(memory) }
   Pass.next(@progress, @pivots, memory, u64(@passes))

@@ -55,6 +55,7 @@ pub fn Summary.add(edit self, item: T) {
 // the different ones fit in half of it.
 pub fn Summary.into_marks(take self) -> List<Mark<T>> {
   claim describes(result, (old self).items()) and spans(result, (old self).items().size)
+  claim result.size <= (old self).stored().size
 
   @merge_batch()
   @marks
@@ -62,6 +63,7 @@ pub fn Summary.into_marks(take self) -> List<Mark<T>> {
 
 fn Summary.merge_batch(edit self) {
   claim @marked == (old self).items() and @batch.is_empty() and @capacity == old @capacity
+  claim @marks.size <= (old self).stored().size
 
   spec items = @items()
   var batch = replace(edit @batch, [])

@@ -110,6 +110,13 @@ proof fn equal_shares<T: Ordered + Owned + Copy>(
   if stretches.size > 0 { equal_shares(stretches[1..], is_open[1..], share) }
 }
 
+proof fn stored_size<T: Ordered + Owned + Copy>(stretches: [Stretch<T>]) {
+  claim stretches.flat_map(stretch => stretch.stored()).size
+    == stretches.sum(stretch => stretch.stored().size)
+
+  if stretches.size > 0 { stored_size(stretches[..stretches.size - 1]) }
+}
+
 spec fn has_bounds<T: Ordered + Owned>(fences: [T], known: Progress<T>) -> Bool {
   match known {
     :settled(item) => fences.has(item)
