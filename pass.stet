@@ -12,7 +12,7 @@
 part proofs/pass
 
 import random
-import ./marks { Mark, are_in_sequence, count_below, count_through, spans }
+import ./marks { Mark, are_in_sequence, count_below, count_through, counts_ascend, spans }
 import ./progress { Progress, is_exact, pins }
 import ./summary { Summary }
 
@@ -36,7 +36,7 @@ pub type Pass<T: Ordered + Owned + Copy> {
 
 // Starts a pass that summarizes everything, in a `memory` of that many items.
 pub fn Pass.first(memory: Int) -> Pass<T> {
-  claim result.items == [] and result.stored().size == 0 and result.allowance() <= memory
+  claim result.items.size == 0 and result.stored().size == 0 and result.allowance() <= memory
 
   Pass.fenced([], [true], memory, 0)
 }
@@ -44,7 +44,7 @@ pub fn Pass.first(memory: Int) -> Pass<T> {
 // Starts a pass that summarizes what's inside the open brackets. The summaries share `memory`.
 // Each pass needs a new `seed`, or an unlucky draw would be repeated.
 pub fn Pass.next(known: [Progress<T>], pivots: [T], memory: Int, seed: u64) -> Pass<T> {
-  claim result.items == [] and result.stored().size <= pivots.size + 2 * known.size
+  claim result.items.size == 0 and result.stored().size <= pivots.size + 2 * known.size
   claim result.allowance() <= max(memory, 0) + pivots.size + 2 * known.size
   claim every progress in known { result.watches(progress) }
 
@@ -80,8 +80,8 @@ pub fn Pass.next(known: [Progress<T>], pivots: [T], memory: Int, seed: u64) -> P
 fn Pass.fenced(take fences: List<T>, is_open: [Bool], memory: Int, seed: u64) -> Pass<T> {
   require every i in 1..fences.size { fences[i - 1] < fences[i] }
   require is_open.size == fences.size + 1
-  claim result.items == [] and result.allowance() <= max(memory, 0) + old fences.size
-  claim result.fences == old fences and result.stored().size == old fences.size
+  claim result.items.size == 0 and result.allowance() <= max(memory, 0) + old fences.size
+  claim identical(result.fences, old fences) and result.stored().size == old fences.size
   claim every at, stretch in result.stretches { (stretch.summary is not none) == is_open[at] }
 
   open_count = is_open.count(open => open)
@@ -96,7 +96,14 @@ fn Pass.fenced(take fences: List<T>, is_open: [Bool], memory: Int, seed: u64) ->
 }
 
 // Returns how many of the fences are below `item`.
-fn place<T: Ordered>(fences: [T], item: T) -> Int { fences.partition_point(fence => fence < item) }
+fn place<T: Ordered>(fences: [T], item: T) -> Int {
+  claim 0 <= result <= fences.size
+  claim if ascends(fences) {
+    every at, fence in fences { (fence < item) == (at < result) }
+  }
+
+  fences.partition_point(fence => fence < item)
+}
 
 // Returns how many items are in memory.
 pub fn Pass.held(self) -> Int {
@@ -108,7 +115,7 @@ pub fn Pass.held(self) -> Int {
 }
 
 pub fn Pass.add(edit self, item: T) {
-  claim @items == old @items + [item] and @allowance() == (old self).allowance()
+  claim identical(@items, old @items + [item]) and @allowance() == (old self).allowance()
   claim every known: Progress<T> { @watches(known) == (old self).watches(known) }
 
   @count += 1
@@ -129,7 +136,7 @@ pub fn Pass.add(edit self, item: T) {
 
 // Removes the item that each open stretch drew, and returns them in ascending order.
 pub fn Pass.take_samples(edit self) -> List<T> {
-  claim @items == old @items and @stored().size + result.size == (old self).stored().size
+  claim identical(@items, old @items) and @stored().size + result.size == (old self).stored().size
   claim every known: Progress<T> { @watches(known) == (old self).watches(known) }
 
   var samples = List<T>()
@@ -165,7 +172,7 @@ pub fn Pass.into_marks(take self) -> List<Mark<T>> {
   var marks = List<Mark<T>>(), below = 0, fences_left = fences
   fences_left.reverse()
   for at, stretch in take stretches {
-    invariant fences_left == whole.fences[min(at, whole.fences.size)..].reversed()
+    invariant identical(fences_left, whole.fences[min(at, whole.fences.size)..].reversed())
     invariant below == count_before(whole.items, whole.fences, at)
     invariant every mark in marks { mark.is_true_of(whole.items) }
     invariant are_in_sequence(marks, below)

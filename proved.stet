@@ -1,10 +1,36 @@
 // Laws about whole passes, in terms of a full sort. This file is only here for its proofs, and the
 // package's users can't import it.
 import ./marks { count_below, count_through }
-import ./reread { Finder, Outcome, are_true }
+import ./reread { Finder, Outcome, Rank, are_true }
+
+// Every Text is within this limit. But a proof's own lists can hold longer ones, unless told.
+pub type AnyText = Text where it.size <= Size.max_items()
+
+// This stands for a caller's own record.
+pub data Invoice { cents: Int, payee: Text }
+Invoice is Ordered
+
+// Generic code is only proved for the types that it's used with, so this uses every call with each.
+pub fn use_each_type(
+  ranks: [Rank],
+  memory_limit: Int,
+  ints: [Int],
+  texts: [AnyText],
+  invoices: [Invoice],
+) {
+  use_every_call(ranks, memory_limit, ints)
+  use_every_call(ranks, memory_limit, texts)
+  use_every_call(ranks, memory_limit, invoices)
+}
+
+fn use_every_call<T: Ordered + Owned + Copy>(ranks: [Rank], memory_limit: Int, items: [T]) {
+  var finder = Finder<T>.new(ranks, memory_limit)
+  _ = finder.held()
+  read_twice(edit finder, items, items)
+}
 
 // Whatever the earlier passes were fed, one that's accepted agrees with a full sort of its items.
-pub fn read_all(edit finder: Finder<Int>, items: [Int]) -> Outcome<Int> {
+pub fn read_all<T: Ordered + Owned + Copy>(edit finder: Finder<T>, items: [T]) -> Outcome<T> {
   spec in_order = items.sorted()
   claim if succeeds and result is :done(answers) {
     answers.size == finder.ranks.size and every i, rank in finder.ranks {
@@ -50,7 +76,7 @@ pub fn read_all(edit finder: Finder<Int>, items: [Int]) -> Outcome<Int> {
 
   finder.restart_pass()
   for at, item in items {
-    invariant finder.fed() == items[..at]
+    invariant identical(finder.fed(), items[..at])
 
     finder.add(item)
   }
@@ -60,16 +86,16 @@ pub fn read_all(edit finder: Finder<Int>, items: [Int]) -> Outcome<Int> {
 }
 
 // The same items in any order are never rejected, so rereading them always makes progress.
-pub fn read_twice(edit finder: Finder<Int>, items: [Int], replay: [Int]) {
+pub fn read_twice<T: Ordered + Owned + Copy>(edit finder: Finder<T>, items: [T], replay: [T]) {
   claim if is_permutation(replay, items) { succeeds }
 
   _ = read_all(edit finder, items) catch _ { return }
   _ = read_all(edit finder, replay)
 }
 
-proof fn counts_place_a_bound(items: [Int]) {
+proof fn counts_place_a_bound<T: Ordered + Copy>(items: [T]) {
   spec in_order = items.sorted()
-  claim every bound: Int {
+  claim every bound: T {
     every at in 0..items.size {
       (in_order[at] < bound) == (at < count_below(items, bound))
         and (in_order[at] <= bound) == (at < count_through(items, bound))
@@ -79,7 +105,7 @@ proof fn counts_place_a_bound(items: [Int]) {
   }
 }
 
-proof fn sorted_counts(in_order: [Int], at: Int, bound: Int) {
+proof fn sorted_counts<T: Ordered>(in_order: [T], at: Int, bound: T) {
   require in_order.sorted((a, b) => a < b), 0 <= at < in_order.size
   claim (in_order[at] < bound) == (at < count_below(in_order, bound))
   claim (in_order[at] <= bound) == (at < count_through(in_order, bound))

@@ -120,7 +120,7 @@ pub fn Finder.new(ranks: [Rank], memory_limit: Int) -> Finder<T> fails SetupErro
     result.ranks == ranks
       and result.memory_limit == memory_limit
       and result.count is none
-      and result.fed() == []
+      and result.fed().size == 0
   }
 
   if ranks.first_where(rank => not rank.is_valid()) is some(rank) { fail :invalid_rank(rank) }
@@ -146,7 +146,7 @@ pub fn Finder.held(self) -> Int {
 // Feeds in the next item of this pass. Each pass may bring the items in a different order.
 pub fn Finder.add(edit self, item: T) fails Unordered {
   claim fails == (item != item)
-  claim if succeeds { @fed() == (old self).fed() + [item] }
+  claim if succeeds { identical(@fed(), (old self).fed() + [item]) }
   claim identical(self, Finder { ..old self, pass: @pass })
 
   if item != item { fail Unordered {} }
@@ -160,7 +160,7 @@ pub fn Finder.add(edit self, item: T) fails Unordered {
 // and the earlier ones still count.
 pub fn Finder.end_pass(edit self) -> Outcome<T> fails Rejection {
   spec items = (old self).fed()
-  claim @fed() == [] and @ranks == old @ranks and @memory_limit == old @memory_limit
+  claim @fed().size == 0 and @ranks == old @ranks and @memory_limit == old @memory_limit
   claim if fails { identical(self, Finder { ..old self, pass: @pass }) }
 
   // A first pass only has to be long enough. A replay has to agree with what's known.
@@ -215,7 +215,7 @@ pub fn Finder.end_pass(edit self) -> Outcome<T> fails Rejection {
 
 // Forgets the items of this pass, as after a read error, so that it can be started over.
 pub fn Finder.restart_pass(edit self) {
-  claim identical(self, Finder { ..old self, pass: @pass }) and @fed() == []
+  claim identical(self, Finder { ..old self, pass: @pass }) and @fed().size == 0
 
   // There's room for the new pass's fences beside the old pass.
   prove @stored().size + 3 * @ranks.size <= @memory_limit

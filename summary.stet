@@ -28,7 +28,7 @@ pub spec fn Summary.items(self) -> [T] { @marked + @batch }
 pub spec fn Summary.stored(self) -> [T] { @marks.map(mark => mark.item) + @batch }
 
 pub fn Summary.new(capacity: Capacity) -> Summary<T> {
-  claim result.items() == [] and result.capacity == capacity
+  claim result.items().size == 0 and result.capacity == capacity
 
   Summary { capacity }
 }
@@ -41,7 +41,7 @@ pub fn Summary.held(self) -> Int {
 }
 
 pub fn Summary.add(edit self, item: T) {
-  claim @items() == (old self).items() + [item] and @capacity == old @capacity
+  claim identical(@items(), (old self).items() + [item]) and @capacity == old @capacity
 
   if @held() >= @capacity {
     @merge_batch()
@@ -62,7 +62,7 @@ pub fn Summary.into_marks(take self) -> List<Mark<T>> {
 }
 
 fn Summary.merge_batch(edit self) {
-  claim @marked == (old self).items() and @batch.is_empty() and @capacity == old @capacity
+  claim identical(@marked, (old self).items()) and @batch.is_empty() and @capacity == old @capacity
   claim @marks.size <= (old self).stored().size
 
   spec items = @items()

@@ -22,7 +22,7 @@ spec fn in_stretch<T: Ordered>(items: [T], fences: [T], at: Int) -> [T] {
 }
 
 spec fn Stretch.has_seen(self, items: [T]) -> Bool {
-  @count == items.size and (@summary is not some(summary) or summary.items() == items)
+  @count == items.size and (@summary is not some(summary) or identical(summary.items(), items))
 }
 
 // Whether the first and the last of the positions start..end have exact marks.
@@ -55,7 +55,29 @@ proof fn pins_stretch<T: Ordered + Owned + Copy>(
         and known.span(pass.items).0 <= start
         and end <= known.span(pass.items).1
     }
+  } by {
+    if known is :settled(item) { fence_is_outside(pass.items, pass.fences, at, item) }
+    if known is :open(bracket) {
+      fence_is_outside(pass.items, pass.fences, at, bracket.low)
+      fence_is_outside(pass.items, pass.fences, at, bracket.high)
+    }
   }
+}
+
+// Each fence is wholly below the stretch at `at`, or wholly above it.
+proof fn fence_is_outside<T: Ordered>(items: [T], fences: [T], at: Int, fence: T) {
+  require ascends(fences), 0 <= at <= fences.size
+  claim if fences.has(fence) {
+    (at > 0
+        and fence <= fences[at - 1]
+        and count_through(items, fence) <= count_before(items, fences, at))
+      or (at < fences.size
+        and fences[at] <= fence
+        and count_below(items, fences[at]) <= count_below(items, fence))
+  }
+
+  if at > 0 { counts_ascend(items, fence, fences[at - 1]) }
+  if at < fences.size { counts_ascend(items, fences[at], fence) }
 }
 
 proof fn pins_fence<T: Ordered + Owned + Copy>(before: [Mark<T>], fence: Mark<T>, pass: Pass<T>) {
