@@ -36,6 +36,11 @@ pub spec fn describes<T: Ordered + Owned>(marks: [Mark<T>], items: [T]) -> Bool 
     }
 }
 
+pub proof fn reordered<T: Ordered + Owned>(marks: [Mark<T>], items: [T], others: [T]) {
+  require describes(marks, items), is_permutation(items, others)
+  claim describes(marks, others)
+}
+
 // Whether all of this mark's copies come before the other's, at the earliest and at the latest.
 pub spec fn Mark.precedes(self, other: Mark<T>, shift: Int) -> Bool {
   @earliest + @copies <= other.earliest + shift and @latest + @copies <= other.latest + shift

@@ -64,7 +64,9 @@ pub fn Pass.next(known: [Progress<T>], pivots: [T], memory: Int, seed: u64) -> P
   // The fences keep to their share of the memory even before the repeats are removed.
   prove fences.size <= pivots.size + 2 * known.size
   fences.sort()
+  spec in_order = fences
   fences.dedup()
+  proof dedup_ascends(in_order)
 
   var is_open = List.filled(fences.size + 1, false)
   for done, progress in known {

@@ -6,6 +6,9 @@ import ./reread { Finder, Outcome, Rank, are_true }
 // Every Text is within this limit. But a proof's own lists can hold longer ones, unless told.
 pub type AnyText = Text where it.size <= Size.max_items()
 
+// These are all the floats that `add` accepts. 0.0 and -0.0 are different, and yet equal.
+pub type Number = F64 where not it.is_nan()
+
 // This stands for a caller's own record.
 pub data Invoice { cents: Int, payee: Text }
 Invoice is Ordered
@@ -16,10 +19,12 @@ pub fn use_each_type(
   memory_limit: Int,
   ints: [Int],
   texts: [AnyText],
+  numbers: [Number],
   invoices: [Invoice],
 ) {
   use_every_call(ranks, memory_limit, ints)
   use_every_call(ranks, memory_limit, texts)
+  use_every_call(ranks, memory_limit, numbers)
   use_every_call(ranks, memory_limit, invoices)
 }
 

@@ -4,7 +4,7 @@
 // are thinned to half of the memory. The least and the greatest item are always kept, so their
 // marks are exact, and that's why every pass rules something out.
 
-import ./marks { Mark, describes, gap, merge, spans }
+import ./marks { Mark, describes, gap, merge, reordered, spans }
 
 // Half of this holds the least and the greatest item.
 pub type Capacity = Int where it >= 4
@@ -68,9 +68,11 @@ fn Summary.merge_batch(edit self) {
   spec items = @items()
   var batch = replace(edit @batch, [])
   batch.sort()
+  spec sorted = batch
   added = batch.size
   @marks = merge(replace(edit @marks, []), @marked_count, batch, @marked)
   @marked_count += added
+  proof reordered(@marks, @marked + sorted, items)
   @marked = proof_only(items)
 }
 

@@ -12,6 +12,14 @@ spec fn ascends<T: Ordered>(fences: [T]) -> Bool {
   }
 }
 
+proof fn dedup_ascends<T: Ordered>(in_order: [T]) {
+  require in_order.sorted((a, b) => a < b)
+  claim ascends(in_order.deduped())
+  claim every item: T { in_order.deduped().has(item) == in_order.has(item) }
+
+  if in_order.size > 0 { dedup_ascends(in_order[..in_order.size - 1]) }
+}
+
 spec fn is_in_stretch<T: Ordered>(item: T, fences: [T], at: Int) -> Bool {
   (not (0 < at <= fences.size) or fences[at - 1] < item)
     and (not (0 <= at < fences.size) or item < fences[at])
@@ -104,9 +112,11 @@ proof fn stretch_counts<T: Ordered>(items: [T], fences: [T], at: Int) {
 
   spec inside = in_stretch(items, fences, at)
   spec before = count_before(items, fences, at)
-  claim every item in inside {
-    count_below(items, item) == before + count_below(inside, item)
-      and count_through(items, item) == before + count_through(inside, item)
+  claim every item: T {
+    if inside.has(item) {
+      count_below(items, item) == before + count_below(inside, item)
+        and count_through(items, item) == before + count_through(inside, item)
+    }
   }
 
   claim if at == fences.size { items.size == before + inside.size }
