@@ -115,6 +115,7 @@ pub spec fn are_true<T: Ordered + Owned>(known: [Progress<T>], ranks: [Rank], it
 
 // Starts a search for `ranks` that never holds more than `memory_limit` items.
 pub fn Finder.new(ranks: [Rank], memory_limit: Int) -> Finder<T> fails SetupError {
+  claim terminates
   claim succeeds == (ranks.all(rank => rank.is_valid()) and memory_limit >= 32 * max(ranks.size, 1))
   claim if succeeds {
     result.ranks == ranks
@@ -137,6 +138,7 @@ fn summary_memory(ranks: [Rank], memory_limit: Int) -> Int {
 
 // Returns how many items are in memory now, bounds and answers included.
 pub fn Finder.held(self) -> Int {
+  claim terminates
   claim result == @stored().size and result <= @memory_limit
 
   proof stored_bounds(@progress)
@@ -145,6 +147,7 @@ pub fn Finder.held(self) -> Int {
 
 // Feeds in the next item of this pass. Each pass may bring the items in a different order.
 pub fn Finder.add(edit self, item: T) fails Unordered {
+  claim terminates
   claim fails == (item != item)
   claim if succeeds { identical(@fed(), (old self).fed() + [item]) }
   claim identical(self, Finder { ..old self, pass: @pass })
@@ -159,6 +162,7 @@ pub fn Finder.add(edit self, item: T) fails Unordered {
 // Ends this pass, and returns the answers or asks for another. If it fails, the pass is thrown away
 // and the earlier ones still count.
 pub fn Finder.end_pass(edit self) -> Outcome<T> fails Rejection {
+  claim terminates
   spec items = (old self).fed()
   claim @fed().size == 0 and @ranks == old @ranks and @memory_limit == old @memory_limit
   claim if fails { identical(self, Finder { ..old self, pass: @pass }) }
@@ -215,6 +219,7 @@ pub fn Finder.end_pass(edit self) -> Outcome<T> fails Rejection {
 
 // Forgets the items of this pass, as after a read error, so that it can be started over.
 pub fn Finder.restart_pass(edit self) {
+  claim terminates
   claim identical(self, Finder { ..old self, pass: @pass }) and @fed().size == 0
 
   // There's room for the new pass's fences beside the old pass.

@@ -9,11 +9,15 @@ import ./marks { Mark, describes, gap, merge, reordered, spans }
 // Half of this holds the least and the greatest item.
 pub type Capacity = Int where it >= 4
 
+// The limit on gaps grows in steps that double, so it can overshoot the widest gap by as much
+// again.
+type Gap = Int where 0 <= it <= 2 * Size.largest()
+
 pub type Summary<T: Ordered + Owned + Copy> {
   pub readonly capacity: Capacity,
   marks: List<Mark<T>> = [],
   marked_count: Size = 0,  // How many items the marks stand for.
-  max_gap: Size = 0,       // The most items that may lie between two neighboring marks.
+  max_gap: Gap = 0,        // The most items that may lie between two neighboring marks.
   batch: List<T> = [],
   marked: ProofOnly<List<T>> = proof_only([]),
 }
@@ -88,6 +92,8 @@ fn Summary.thin(edit self) {
   var needed = needed_marks(@marks, @max_gap), step = 1
   while needed.size > room {
     invariant are_ascending_indexes(needed, @marks.size) and has_both_ends(needed, @marks.size)
+    invariant 1 <= step <= @max_gap + 1 and (@max_gap < Size.largest() or needed.size == 2)
+    decreases 2 * Size.largest() - @max_gap
 
     @max_gap += step
     step *= 2
@@ -98,9 +104,10 @@ fn Summary.thin(edit self) {
 }
 
 // Returns the indexes of the first mark, the last, and as few others as `max_gap` allows.
-fn needed_marks<T: Owned>(marks: [Mark<T>], max_gap: Size) -> List<Int> {
+fn needed_marks<T: Owned>(marks: [Mark<T>], max_gap: Gap) -> List<Int> {
   require marks.size >= 2
   claim are_ascending_indexes(result, marks.size) and has_both_ends(result, marks.size)
+  claim max_gap < Size.largest() or result.size == 2
 
   var needed: List<Int> = [0], previous = 0
   for at in 1..marks.size - 1 {
