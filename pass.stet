@@ -37,13 +37,14 @@ pub type Pass<T: Ordered + Owned + Copy> {
 // Starts a pass that summarizes everything, in a `memory` of that many items.
 pub fn Pass.first(memory: Int) -> Pass<T> {
   claim result.items.size == 0 and result.stored().size == 0 and result.allowance() <= memory
+  claim result.summarizes_all()
 
   Pass.fenced([], [true], memory, 0)
 }
 
 // Starts a pass that summarizes what's inside the open brackets. The summaries share `memory`.
 // Each pass needs a new `seed`, or an unlucky draw would be repeated.
-pub fn Pass.next(known: [Progress<T>], pivots: [T], memory: Int, seed: u64) -> Pass<T> {
+pub inline fn Pass.next(known: [Progress<T>], pivots: [T], memory: Int, seed: u64) -> Pass<T> {
   claim result.items.size == 0 and result.stored().size <= pivots.size + 2 * known.size
   claim result.allowance() <= max(memory, 0) + pivots.size + 2 * known.size
   claim every progress in known { result.watches(progress) }
@@ -76,12 +77,14 @@ pub fn Pass.next(known: [Progress<T>], pivots: [T], memory: Int, seed: u64) -> P
     for at in place(fences, bracket.low)..place(fences, bracket.high) { is_open[at + 1] = true }
   }
 
+  prove is_open.count(open => open) <= pivots.size + 2 * known.size + 1
   Pass.fenced(fences, is_open, memory, seed)
 }
 
 fn Pass.fenced(take fences: List<T>, is_open: [Bool], memory: Int, seed: u64) -> Pass<T> {
   require every i in 1..fences.size { fences[i - 1] < fences[i] }
   require is_open.size == fences.size + 1
+  require memory >= 5 * is_open.count(open => open)
   claim result.items.size == 0 and result.allowance() <= max(memory, 0) + old fences.size
   claim identical(result.fences, old fences) and result.stored().size == old fences.size
   claim every at, stretch in result.stretches { (stretch.summary is not none) == is_open[at] }
@@ -107,6 +110,11 @@ fn place<T: Ordered>(fences: [T], item: T) -> Int {
   fences.partition_point(fence => fence < item)
 }
 
+// Whether every item goes into one summary, as in a first pass.
+pub fn Pass.summarizes_all(self) -> Bool {
+  @fences.is_empty() and @stretches.first()?.summary is not none
+}
+
 // Returns how many items are in memory.
 pub fn Pass.held(self) -> Int {
   claim result == @stored().size and result <= @allowance()
@@ -116,11 +124,15 @@ pub fn Pass.held(self) -> Int {
   })
 }
 
+// This is the package's only panic. Counting that far takes years, even at a billion a second.
+pub fn one_more(count: Size) -> Size { Size.of(count + 1) else panic("can't count past 2^56") }
+
 pub fn Pass.add(edit self, item: T) {
   claim identical(@items, old @items + [item]) and @allowance() == (old self).allowance()
   claim every known: Progress<T> { @watches(known) == (old self).watches(known) }
+  claim @summarizes_all() == (old self).summarizes_all()
 
-  @count += 1
+  @count = one_more(@count)
   @items = proof_only(@items + [item])
   at = place(@fences, item)
   if at < @fences.size and @fences[at] == item {
@@ -140,6 +152,7 @@ pub fn Pass.add(edit self, item: T) {
 pub fn Pass.take_samples(edit self) -> List<T> {
   claim identical(@items, old @items) and @stored().size + result.size == (old self).stored().size
   claim every known: Progress<T> { @watches(known) == (old self).watches(known) }
+  claim @summarizes_all() == (old self).summarizes_all()
 
   var samples = List<T>()
   for edit stretch in @stretches {
@@ -168,6 +181,7 @@ pub fn Pass.into_marks(take self) -> List<Mark<T>> {
   claim every mark in result { mark.is_true_of(old @items) }
   claim are_in_sequence(result, old @items.size) and result.size <= (old self).stored().size
   claim pins_all(result, old self, old @items.size)
+  claim if (old self).summarizes_all() { has_ends(result, 0, old @items.size) }
 
   spec whole = self
   Pass { fences, fence_counts, stretches, .. } = take self
@@ -181,6 +195,7 @@ pub fn Pass.into_marks(take self) -> List<Mark<T>> {
     invariant marks.size + fences_left.size
       <= whole.fences.size + whole.stretches[..at].sum(done => done.stored().size)
     invariant pins_all(marks, whole, below)
+    invariant if whole.summarizes_all() { has_ends(marks, 0, below) }
 
     spec before_stretch = marks
     proof stretch_counts(whole.items, whole.fences, at)

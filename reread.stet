@@ -9,8 +9,8 @@
 
 pub module
 
-import ./pass { Pass, choose_pivots }
-import ./progress { locate, pinned_rank_advances, stored_bounds }
+import ./pass { Pass, choose_pivots, one_more }
+import ./progress { locate, pinned_rank_advances, pins, stored_bounds }
 import ./ranks
 
 // One of :smallest(n), :largest(n), :low_median, :high_median and :quantile(part, whole).
@@ -87,6 +87,7 @@ pub type Finder<T: Ordered + Owned + Copy> {
   claim @progress.size == if @count is none { 0 } else { @ranks.size }
   claim @memory_limit >= min_memory_per_rank * max(@ranks.size, 1)
   claim every known in @progress { @pass.watches(known) }
+  claim @count is not none or @pass.summarizes_all()
   claim @pivots.size <= @ranks.size
   // Even a full pass leaves room for the bounds and pivots, and for the copies that a call makes.
   claim @pass.allowance() + 9 * max(@ranks.size, 1) <= @memory_limit
@@ -116,6 +117,7 @@ pub spec fn are_true<T: Ordered + Owned>(known: [Progress<T>], ranks: [Rank], it
 // Starts a search for `ranks` that never holds more than `memory_limit` items.
 pub fn Finder.new(ranks: [Rank], memory_limit: Int) -> Finder<T> fails SetupError {
   claim terminates
+  claim never panics
   claim succeeds == (ranks.all(rank => rank.is_valid()) and memory_limit >= 32 * max(ranks.size, 1))
   claim if succeeds {
     result.ranks == ranks
@@ -139,6 +141,7 @@ fn summary_memory(ranks: [Rank], memory_limit: Int) -> Int {
 // Returns how many items are in memory now, bounds and answers included.
 pub fn Finder.held(self) -> Int {
   claim terminates
+  claim never panics
   claim result == @stored().size and result <= @memory_limit
 
   proof stored_bounds(@progress)
@@ -148,6 +151,7 @@ pub fn Finder.held(self) -> Int {
 // Feeds in the next item of this pass. Each pass may bring the items in a different order.
 pub fn Finder.add(edit self, item: T) fails Unordered {
   claim terminates
+  claim never panics except [one_more]
   claim fails == (item != item)
   claim if succeeds { identical(@fed(), (old self).fed() + [item]) }
   claim identical(self, Finder { ..old self, pass: @pass })
@@ -163,6 +167,7 @@ pub fn Finder.add(edit self, item: T) fails Unordered {
 // and the earlier ones still count.
 pub fn Finder.end_pass(edit self) -> Outcome<T> fails Rejection {
   claim terminates
+  claim never panics except [one_more]
   spec items = (old self).fed()
   claim @fed().size == 0 and @ranks == old @ranks and @memory_limit == old @memory_limit
   claim if fails { identical(self, Finder { ..old self, pass: @pass }) }
@@ -209,7 +214,8 @@ pub fn Finder.end_pass(edit self) -> Outcome<T> fails Rejection {
   // turn its new pivot, its fences in the next pass, and its part of the outcome.
   prove @pass.stored().size + samples.size + (3 + 3) * @ranks.size <= @memory_limit
   @pivots = choose_pivots(@progress, samples)
-  @passes += 1
+  prove summary_memory(@ranks, @memory_limit) >= 5 * (@pivots.size + 2 * @progress.size + 1)
+  @passes = one_more(@passes)
   @count = count
   @pass = Pass.next(@progress, @pivots, summary_memory(@ranks, @memory_limit), u64(@passes))
 
@@ -220,6 +226,7 @@ pub fn Finder.end_pass(edit self) -> Outcome<T> fails Rejection {
 // Forgets the items of this pass, as after a read error, so that it can be started over.
 pub fn Finder.restart_pass(edit self) {
   claim terminates
+  claim never panics
   claim identical(self, Finder { ..old self, pass: @pass }) and @fed().size == 0
 
   // There's room for the new pass's fences beside the old pass.
@@ -242,7 +249,7 @@ fn advance<T: Ordered + Owned + Copy>(
   take ended: Pass<T>,
 ) -> List<Progress<T>> fails Rejection {
   require every rank in ranks { rank.is_valid() }
-  require earlier.size <= ranks.size
+  require earlier.size == ranks.size or (earlier.is_empty() and ended.summarizes_all())
   claim if are_true(earlier, ranks, old ended.items)
       and every known in earlier { (old ended).watches(known) } {
     succeeds
@@ -259,6 +266,7 @@ fn advance<T: Ordered + Owned + Copy>(
 
   count = ended.count
   spec items = ended.items
+  spec is_first = ended.summarizes_all()
   marks = ended.into_marks()
   var known = List<Progress<T>>()
   for i, rank in ranks {
@@ -270,7 +278,9 @@ fn advance<T: Ordered + Owned + Copy>(
       if not (found is some(now) and now.follows(before)) { fail :items_changed }
     }
 
-    known.push(found else panic("a first pass marks its least and greatest items exactly"))
+    // A first pass marks its least and greatest items exactly, so every rank is found.
+    prove if is_first { pins(marks, position, (0, count)) and found is not none }
+    known.push(found else never)
   }
 
   known

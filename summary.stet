@@ -24,6 +24,7 @@ pub type Summary<T: Ordered + Owned + Copy> {
   claim @marked_count == @marked.size and describes(@marks, @marked)
   claim spans(@marks, @marked_count)
   claim @marks.size + @batch.size <= @capacity
+  claim @marked_count + @batch.size <= Size.largest()
 
 // Every item that has been added, in that order.
 pub spec fn Summary.items(self) -> [T] { @marked + @batch }
@@ -45,6 +46,7 @@ pub fn Summary.held(self) -> Int {
 }
 
 pub fn Summary.add(edit self, item: T) {
+  require @marked_count + @batch.size < Size.largest()
   claim identical(@items(), (old self).items() + [item]) and @capacity == old @capacity
 
   if @held() >= @capacity {
