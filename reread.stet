@@ -210,8 +210,8 @@ pub fn Finder.end_pass(edit self) -> Outcome<T> fails Rejection {
   samples = ended.take_samples()
   @progress = advance(@ranks, @progress, ended)
 
-  // Each rank has two bounds and a pivot. There's room for three more copies a rank, which are in
-  // turn its new pivot, its fences in the next pass, and its part of the outcome.
+  // Each rank has two bounds and a pivot. There's room for three more copies a rank, which are
+  // first its new pivot, and then its fences in the next pass.
   prove @pass.stored().size + samples.size + (3 + 3) * @ranks.size <= @memory_limit
   @pivots = choose_pivots(@progress, samples)
   prove summary_memory(@ranks, @memory_limit) >= 5 * (@pivots.size + 2 * @progress.size + 1)
@@ -219,6 +219,8 @@ pub fn Finder.end_pass(edit self) -> Outcome<T> fails Rejection {
   @count = count
   @pass = Pass.next(@progress, @pivots, summary_memory(@ranks, @memory_limit), u64(@passes))
 
+  // There's room for the outcome's copy of each rank's bounds.
+  prove @pass.stored().size + samples.size + (3 + 2) * @ranks.size <= @memory_limit
   if @progress.any(known => known is :open(_)) { return :read_again(@progress) }
   :done(@progress.filter_map(known => if known is :settled(item) { some(item) } else { none }))
 }
