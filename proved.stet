@@ -1,7 +1,7 @@
 // Laws about whole passes, in terms of a full sort. This file is only here for its proofs, and the
 // package's users can't import it.
 import ./marks { count_below, count_through }
-import ./reread { Finder, Outcome, Rank, are_true }
+import ./reread { Finder, Outcome, Progress, Rank, are_true }
 
 // Every Text is within this limit. But a proof's own lists can hold longer ones, unless told.
 pub type AnyText = Text where it.size <= Size.max_items()
@@ -32,6 +32,47 @@ fn use_every_call<T: Ordered + Owned + Copy>(ranks: [Rank], memory_limit: Int, i
   var finder = Finder<T>.new(ranks, memory_limit)
   _ = finder.held()
   read_twice(edit finder, items, items)
+  _ = search(ranks, memory_limit, items)
+}
+
+// The README's loop. Given ranks that exist and the least memory or more, it always ends, and with
+// the answers of a full sort.
+pub fn search<T: Ordered + Owned + Copy>(ranks: [Rank], memory_limit: Int, items: [T]) -> List<T> {
+  claim terminates
+  claim succeeds
+    == (memory_limit >= 32 * max(ranks.size, 1)
+      and every rank in ranks { rank.is_valid() and rank.position(items.size) is not none })
+  claim if succeeds {
+    result.size == ranks.size and every i, rank in ranks {
+      rank.position(items.size) is some(at) and result[i] == items.sorted()[at]
+    }
+  }
+
+  var finder = Finder<T>.new(ranks, memory_limit)
+  if read_all(edit finder, items) is :done(answers) { return answers }
+  loop {
+    invariant finder.ranks == ranks and finder.count == items.size
+    invariant are_true(finder.progress, ranks, items)
+    decreases work_left(finder.progress)
+
+    spec before = finder.progress
+    if read_all(edit finder, items) is :done(answers) { return answers }
+    proof less_work_left(before, finder.progress)
+  }
+}
+
+spec fn work_left<T: Owned>(known: [Progress<T>]) -> Int {
+  claim result >= 0
+
+  known.sum(one => if one is :open(bracket) { bracket.candidates + 1 } else { 0 })
+}
+
+proof fn less_work_left<T: Ordered + Owned>(before: [Progress<T>], now: [Progress<T>]) {
+  require now.size == before.size, every i, earlier in before { now[i].follows(earlier) }
+  claim work_left(now) <= work_left(before)
+  claim if now.any(one => one is :open(_)) { work_left(now) < work_left(before) }
+
+  if now.size > 0 { less_work_left(before[..now.size - 1], now[..now.size - 1]) }
 }
 
 // Whatever the earlier passes were fed, one that's accepted agrees with a full sort of its items.
@@ -66,7 +107,17 @@ pub fn read_all<T: Ordered + Owned + Copy>(edit finder: Finder<T>, items: [T]) -
     }
   }
 
-  // These two carry what's known from one pass to the next.
+  // The rest carry what's known from one pass to the next.
+  claim finder.ranks == old finder.ranks
+  claim if old finder.count is none {
+    succeeds == every rank in finder.ranks { rank.position(items.size) is not none }
+  }
+
+  claim if succeeds and result is :read_again(_) { finder.progress.any(one => one is :open(_)) }
+  claim if succeeds {
+    every i, before in old finder.progress { finder.progress[i].follows(before) }
+  }
+
   claim if succeeds {
     finder.count is some(count)
       and count == items.size

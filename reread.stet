@@ -186,6 +186,8 @@ pub fn Finder.end_pass(edit self) -> Outcome<T> fails Rejection {
     @count is some(accepted) and accepted == items.size and are_true(@progress, @ranks, items)
   }
 
+  claim if succeeds { @passes == old @passes + 1 }
+
   claim if succeeds {
     every i, before in old @progress { @progress[i].follows(before) }
   }
