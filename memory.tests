@@ -70,3 +70,19 @@ pub fn search_heavy_items(rank_count: Size, memory_limit: Int) {
     }
   }
 }
+
+// Searches streams of items that are `words` Ints wide and own nothing. The streams are made as
+// they're read, so only the finder is on the heap. A list wastes the most just after it has
+// doubled, so this tries many lengths, both without duplicates and with almost nothing else.
+pub fn search_flat_items<words>(rank_count: Size, memory_limit: Int) {
+  near_the_limit = List.filled_by(20 * rank_count, i => memory_limit - i)
+  for count in near_the_limit + List.filled_by(30, i => memory_limit * (i + 3) / 2) {
+    for different in [count, count / 3, 3] {
+      var finder = Finder<[Int; words]>.new(spread_ranks(rank_count), memory_limit)
+      loop {
+        for i in 0..count { finder.add([i * 7919 % different; words]) }
+        if finder.end_pass() is :done(_) { break }
+      }
+    }
+  }
+}
