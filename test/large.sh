@@ -1,5 +1,5 @@
 #!/bin/sh
-# Finds the median of 16 million items with the optimized build, in few passes.
+# Finds the median of 16 million items with the optimized build, in the passes that README.md gives.
 set -e
 stet build bench/main.stet -o tmp/bench --quiet
 
@@ -16,4 +16,8 @@ check scattered 100000 2
 check rising 100000 2
 check converging 100000 2
 check scattered 1000 3
+check rising 1000 3
 check converging 1000 4
+check scattered 32 8
+check rising 32 8
+check converging 32 21
