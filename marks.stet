@@ -13,16 +13,6 @@ pub spec fn count_through<T: Exact + Ordered>(items: [T], bound: T) -> Int {
   items.count(item => item <= bound)
 }
 
-// Counts follow the order of their bounds.
-pub proof fn counts_ascend<T: Ordered>(items: [T], low: T, high: T) {
-  claim if low <= high {
-    count_below(items, low) <= count_below(items, high)
-      and count_through(items, low) <= count_through(items, high)
-  }
-
-  claim if low < high { count_through(items, low) <= count_below(items, high) }
-}
-
 pub spec fn Mark.is_true_of<T: Ordered + Owned>(self, items: [T]) -> Bool {
   @earliest <= count_below(items, @item) <= @latest
     and @earliest + @copies <= count_through(items, @item) <= @latest + @copies

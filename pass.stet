@@ -12,7 +12,7 @@
 part proofs/pass
 
 import random
-import ./marks { Mark, are_in_sequence, count_below, count_through, counts_ascend, spans }
+import ./marks { Mark, are_in_sequence, count_below, count_through, spans }
 import ./progress { Progress, is_exact, pins }
 import ./summary { Summary }
 

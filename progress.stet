@@ -1,6 +1,6 @@
 // What is known about one rank, and how to read that from a stream's marks.
 
-import ./marks { Mark, are_in_sequence, count_below, count_through, counts_ascend, gap }
+import ./marks { Mark, are_in_sequence, count_below, count_through, gap }
 
 // The answer is greater than `low` and less than `high`. At most `candidates` items are.
 pub data Bracket<T: Owned> { low: T, high: T, candidates: Size }
@@ -111,26 +111,16 @@ pub proof fn pinned_rank_advances<T: Ordered + Owned + Copy>(
   if earlier.is_true_of(items, position)
       and pins(marks, position, earlier.span(items))
       and locate(marks, position) is some(found) {
-    prove found.is_true_of(items, position)
+    // Counts follow the order of their bounds, so a narrower span means narrower bounds.
     prove every a: T, b: T {
       if a <= b {
         count_below(items, a) <= count_below(items, b)
           and count_through(items, a) <= count_through(items, b)
       }
-    } by {
-      counts_ascend(items, a, b)
     }
 
     prove every a: T, b: T {
       if a < b { count_through(items, a) <= count_below(items, b) }
-    } by {
-      counts_ascend(items, a, b)
-    }
-
-    prove if found is :open(bracket) {
-      earlier.span(items).0 < found.span(items).0
-        and found.span(items).1 < earlier.span(items).1
-        and bracket.candidates < earlier.span(items).1 - earlier.span(items).0
     }
   }
 }

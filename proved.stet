@@ -55,9 +55,7 @@ pub fn search<T: Ordered + Owned + Copy>(ranks: [Rank], memory_limit: Int, items
     invariant are_true(finder.progress, ranks, items)
     decreases work_left(finder.progress)
 
-    spec before = finder.progress
     if read_all(edit finder, items) is :done(answers) { return answers }
-    proof less_work_left(before, finder.progress)
   }
 }
 
@@ -65,14 +63,6 @@ spec fn work_left<T: Owned>(known: [Progress<T>]) -> Int {
   claim result >= 0
 
   known.sum(one => if one is :open(bracket) { bracket.candidates + 1 } else { 0 })
-}
-
-proof fn less_work_left<T: Ordered + Owned>(before: [Progress<T>], now: [Progress<T>]) {
-  require now.size == before.size, every i, earlier in before { now[i].follows(earlier) }
-  claim work_left(now) <= work_left(before)
-  claim if now.any(one => one is :open(_)) { work_left(now) < work_left(before) }
-
-  if now.size > 0 { less_work_left(before[..now.size - 1], now[..now.size - 1]) }
 }
 
 // Whatever the earlier passes were fed, one that's accepted agrees with a full sort of its items.

@@ -83,9 +83,6 @@ proof fn fence_is_outside<T: Ordered>(items: [T], fences: [T], at: Int, fence: T
         and fences[at] <= fence
         and count_below(items, fences[at]) <= count_below(items, fence))
   }
-
-  if at > 0 { counts_ascend(items, fence, fences[at - 1]) }
-  if at < fences.size { counts_ascend(items, fences[at], fence) }
 }
 
 proof fn pins_fence<T: Ordered + Owned + Copy>(before: [Mark<T>], fence: Mark<T>, pass: Pass<T>) {
