@@ -44,6 +44,7 @@ pub fn Pass.first(memory: Int) -> Pass<T> {
 
 // Starts a pass that summarizes what's inside the open brackets. The summaries share `memory`.
 // Each pass needs a new `seed`, or an unlucky draw would be repeated.
+// It's inline so that each caller can prove that its `memory` is enough.
 pub inline fn Pass.next(known: [Progress<T>], pivots: [T], memory: Int, seed: u64) -> Pass<T> {
   claim result.items.size == 0 and result.stored().size <= pivots.size + 2 * known.size
   claim result.allowance() <= max(memory, 0) + pivots.size + 2 * known.size
@@ -84,7 +85,7 @@ pub inline fn Pass.next(known: [Progress<T>], pivots: [T], memory: Int, seed: u6
 fn Pass.fenced(take fences: List<T>, is_open: [Bool], memory: Int, seed: u64) -> Pass<T> {
   require every i in 1..fences.size { fences[i - 1] < fences[i] }
   require is_open.size == fences.size + 1
-  require memory >= 5 * is_open.count(open => open)
+  require memory >= 5 * is_open.count(open => open)  // That's the least Capacity, and a sample.
   claim result.items.size == 0 and result.allowance() <= max(memory, 0) + old fences.size
   claim identical(result.fences, old fences) and result.stored().size == old fences.size
   claim every at, stretch in result.stretches { (stretch.summary is not none) == is_open[at] }

@@ -50,6 +50,7 @@ pub spec fn is_exact<T: Owned>(mark: Mark<T>) -> Bool {
 
 // Returns what ascending marks show about the item at `position` in a full sort. Returns none if
 // they neither settle it nor bound it on both sides.
+// It's inline so that its caller can prove that the gap isn't negative.
 pub inline fn locate<T: Ordered + Owned + Copy>(marks: [Mark<T>], position: Size) -> Progress<T>? {
   claim every items: List<T> {
     if result is some(found) and every mark in marks { mark.is_true_of(items) } {

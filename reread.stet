@@ -9,6 +9,9 @@
 
 pub module
 
+// Each call claims that it ends and doesn't panic. A `must` line can't take the place of those
+// claims, since every importer would then have to prove the guards for its own type of item.
+
 import ./pass { Pass, choose_pivots, one_more }
 import ./progress { locate, pinned_rank_advances, pins, stored_bounds }
 import ./ranks
@@ -216,6 +219,8 @@ pub fn Finder.end_pass(edit self) -> Outcome<T> fails Rejection {
   // first its new pivot, and then its fences in the next pass.
   prove @pass.stored().size + samples.size + (3 + 3) * @ranks.size <= @memory_limit
   @pivots = choose_pivots(@progress, samples)
+
+  // Every stretch of the next pass can have the least summary, and a sample.
   prove summary_memory(@ranks, @memory_limit) >= 5 * (@pivots.size + 2 * @progress.size + 1)
   @passes = one_more(@passes)
   @count = count
