@@ -128,6 +128,11 @@ pub fn Pass.held(self) -> Int {
 // This is the package's only panic. Counting that far takes years, even at a billion a second.
 pub fn one_more(count: Size) -> Size { Size.of(count + 1) else panic("can't count past 2^56") }
 
+// The claims about panics let `one_more` off, so this says how far it's sure to count.
+pub proof fn counts_far_enough(count: Size) {
+  claim if count < 1 << 56 { one_more(count) returns _ and one_more(count) == count + 1 }
+}
+
 pub fn Pass.add(edit self, item: T) {
   claim identical(@items, old @items + [item]) and @allowance() == (old self).allowance()
   claim every known: Progress<T> { @watches(known) == (old self).watches(known) }
