@@ -71,18 +71,30 @@ pub fn search_heavy_items(rank_count: Size, memory_limit: Int) {
   }
 }
 
-// Searches streams of items that are `words` Ints wide and own nothing. The streams are made as
-// they're read, so only the finder is on the heap. A list wastes the most just after it has
-// doubled, so this tries many lengths, both without duplicates and with almost nothing else.
-pub fn search_flat_items<words>(rank_count: Size, memory_limit: Int) {
+// Searches streams of items that own nothing. The streams are made as they're read, so only the
+// finder is on the heap. A list wastes the most just after it has doubled, so this tries many
+// lengths, both without duplicates and with almost nothing else.
+fn search_flat_items<T: Ordered + Owned + Copy>(
+  rank_count: Size,
+  memory_limit: Int,
+  item_for: fn(Int) -> T,
+) {
   near_the_limit = List.filled_by(20 * rank_count, i => memory_limit - i)
   for count in near_the_limit + List.filled_by(30, i => memory_limit * (i + 3) / 2) {
     for different in [count, count / 3, 3] {
-      var finder = Finder<[Int; words]>.new(spread_ranks(rank_count), memory_limit)
+      var finder = Finder<T>.new(spread_ranks(rank_count), memory_limit)
       loop {
-        for i in 0..count { finder.add([i * 7919 % different; words]) }
+        for i in 0..count { finder.add(item_for(i * 7919 % different)) }
         if finder.end_pass() is :done(_) { break }
       }
     }
   }
+}
+
+pub fn search_int_arrays<words>(rank_count: Size, memory_limit: Int) {
+  search_flat_items(rank_count, memory_limit, n => [n; words])
+}
+
+pub fn search_f32s(rank_count: Size, memory_limit: Int) {
+  search_flat_items(rank_count, memory_limit, n => F32(n))
 }

@@ -28,17 +28,19 @@ check_items 1 100
 check_items 2 64
 check_items 5 160
 
-# README.md's figure, for items that are $1 Ints wide. These limits are just past a list's doubling.
+# README.md's figure, for the search $1, whose items are $2 bytes wide.
 check_bytes() {
-  bytes=$(peak_bytes "search_flat_items<$1>($2, $3)")
-  each=$((68 + 4 * 8 * $1))
-  echo "$2 ranks, limit $3: at most $((bytes / $3)) bytes of the $each for each item"
-  test "$bytes" -le $(($3 * each))
-  test "$bytes" -gt $(($3 * each / 2))
+  bytes=$(peak_bytes "$1($3, $4)")
+  each=$((68 + 4 * $2))
+  echo "$1, $3 ranks, limit $4: at most $((bytes / $4)) bytes of the $each for each item"
+  test "$bytes" -le $(($4 * each))
+  test "$bytes" -gt $(($4 * each / 2))
 }
 
-check_bytes 1 1 32
-check_bytes 1 1 4114
-check_bytes 1 8 2150
-check_bytes 16 1 1042
-check_bytes 16 8 2150
+# These limits are just past a list's doubling.
+check_bytes "search_int_arrays<1>" 8 1 32
+check_bytes "search_int_arrays<1>" 8 1 4114
+check_bytes "search_int_arrays<1>" 8 8 2150
+check_bytes "search_int_arrays<16>" 128 1 1042
+check_bytes "search_int_arrays<16>" 128 8 2150
+check_bytes search_f32s 4 1 4114
