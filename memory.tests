@@ -79,8 +79,8 @@ fn search_flat_items<T: Ordered + Owned + Copy>(
   memory_limit: Int,
   item_for: fn(Int) -> T,
 ) {
-  near_the_limit = List.filled_by(20 * rank_count, i => memory_limit - i)
-  for count in near_the_limit + List.filled_by(30, i => memory_limit * (i + 3) / 2) {
+  for step in -20 * rank_count..30 {
+    count = if step < 0 { memory_limit + step + 1 } else { memory_limit * (step + 3) / 2 }
     for different in [count, count / 3, 3] {
       var finder = Finder<T>.new(spread_ranks(rank_count), memory_limit)
       loop {
@@ -97,4 +97,25 @@ pub fn search_int_arrays<words>(rank_count: Size, memory_limit: Int) {
 
 pub fn search_f32s(rank_count: Size, memory_limit: Int) {
   search_flat_items(rank_count, memory_limit, n => F32(n))
+}
+
+// An item of bytes can have any width, and so gets every amount of padding where it's stored.
+pub fn search_byte_arrays<width>(rank_count: Size, memory_limit: Int) {
+  search_flat_items(rank_count, memory_limit, n => {
+    var item = [u8(0); width]
+    for at in 0..min(width, 8) { item[at] = u8.wrap(n >> (8 * at)) }
+    item
+  })
+}
+
+// Searches streams so long that the ranks' brackets fill the memory again in the second pass.
+pub fn search_long_streams(rank_count: Size, memory_limit: Int) {
+  for step in 1..40 {
+    count = memory_limit * memory_limit * step / 150
+    var finder = Finder<u16>.new(spread_ranks(rank_count), memory_limit)
+    loop {
+      for i in 0..count { finder.add(u16(i * 7919 % count)) }
+      if finder.end_pass() is :done(_) { break }
+    }
+  }
 }

@@ -44,3 +44,14 @@ check_bytes "search_int_arrays<1>" 8 8 2150
 check_bytes "search_int_arrays<16>" 128 1 1042
 check_bytes "search_int_arrays<16>" 128 8 2150
 check_bytes search_f32s 4 1 4114
+
+# The figure is for any type. Padding matters most to a narrow item, and a finder's own lists to a
+# small limit. The limit of 142 is one that the 256 items of a single byte can fill.
+for width in 1 2 3 4 5 6 7 8 9 10 11 12 17; do
+  check_bytes "search_byte_arrays<$width>" "$width" 1 32
+  check_bytes "search_byte_arrays<$width>" "$width" 1 142
+  check_bytes "search_byte_arrays<$width>" "$width" 3 170
+done
+
+check_bytes search_long_streams 2 2 300
+check_bytes search_long_streams 2 3 300
