@@ -33,6 +33,7 @@ pub type Pass<T: Ordered + Owned + Copy> {
   claim every at, fence in @fences { @fence_counts[at] == @items.count(item => item == fence) }
   claim every at, stretch in @stretches { stretch.has_seen(in_stretch(@items, @fences, at)) }
   claim every stretch in @stretches { stretch.sample is none or stretch.summary is not none }
+  claim @allowance() <= Int.max_value()  // So held() can't overflow.
 
 // Starts a pass that summarizes everything, in a `memory` of that many items.
 pub fn Pass.first(memory: Int) -> Pass<T> {
@@ -86,6 +87,7 @@ fn Pass.fenced(take fences: List<T>, is_open: [Bool], memory: Int, seed: u64) ->
   require every i in 1..fences.size { fences[i - 1] < fences[i] }
   require is_open.size == fences.size + 1
   require memory >= 5 * is_open.count(open => open)  // That's the least Capacity, and a sample.
+  require memory <= Int.max_value() - fences.size
   claim result.items.size == 0 and result.allowance() <= max(memory, 0) + old fences.size
   claim identical(result.fences, old fences) and result.stored().size == old fences.size
   claim every at, stretch in result.stretches { (stretch.summary is not none) == is_open[at] }
@@ -190,6 +192,7 @@ pub fn Pass.into_marks(take self) -> List<Mark<T>> {
   claim if (old self).summarizes_all() { has_ends(result, 0, old @items.size) }
 
   spec whole = self
+  most_marks = @held()
   Pass { fences, fence_counts, stretches, .. } = take self
   var marks = List<Mark<T>>(), below = 0, fences_left = fences
   fences_left.reverse()
@@ -206,7 +209,12 @@ pub fn Pass.into_marks(take self) -> List<Mark<T>> {
     spec before_stretch = marks
     proof stretch_counts(whole.items, whole.fences, at)
     if take stretch.summary is some(summary) {
-      append_shifted(edit marks, summary.into_marks(), below)
+      more = summary.into_marks()
+
+      // A list that grows by doubling could take room for twice the marks. And making room any
+      // sooner would add to the peak of the merge above, whose summary may have all of the memory.
+      marks.reserve(most_marks - marks.size)
+      append_shifted(edit marks, more, below)
     }
 
     proof pins_stretch(before_stretch, marks, whole, at)
