@@ -3,6 +3,8 @@
 - **What unit is the memory limit in?** The spec doesn't say. It counts items here, since a package can't measure an item of its caller's type in bytes.
 - **What is the median of an even number of items?** An ordered type may have no mean, so the caller names the low median, the high one or both.
 - **Where does a NaN rank?** It isn't ordered, so it's refused, and isn't counted.
+- **Should a replay with the same count but other items always be rejected?** The spec only asks about the count. Here it's rejected only if it contradicts what's known, so one misread item can move an answer without warning, and true replays may be rejected afterward. Catching that needs a checksum, and so items that can be hashed, which floats can't.
+- **Does the stream's order come from someone hostile?** The pivots' seeds are fixed, so that a run can be repeated. At the least memory, replays that were ordered to dodge the pivots made a million items take 173 passes, where the converging order takes 16. The answers stay exact. A seed from the caller would stop that.
 
 ## Rules that must always hold
 1. An answer equals the item that a full sort would put at that rank, however many duplicates there are.
