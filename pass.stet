@@ -12,6 +12,7 @@
 part proofs/pass
 
 import random
+import ./checksum { Checksum, Fingerprint }
 import ./marks { Mark, are_in_sequence, count_below, count_through, spans }
 import ./progress { Progress, is_exact, pins }
 import ./summary { Summary }
@@ -25,9 +26,10 @@ pub type Pass<T: Ordered + Owned + Copy> {
   stretches: List<Stretch<T>>,
   rng: random.Rng,
   pub readonly count: Size = 0,
+  pub readonly checksum: Checksum = Checksum.new(),
   pub readonly items: ProofOnly<List<T>> = proof_only([]),
 }
-  claim @count == @items.size
+  claim @count == @items.size and @count == @checksum.fingerprints.size
   claim @fence_counts.size == @fences.size and @stretches.size == @fences.size + 1
   claim ascends(@fences)
   claim every at, fence in @fences { @fence_counts[at] == @items.count(item => item == fence) }
@@ -135,13 +137,15 @@ pub proof fn counts_far_enough(count: Size) {
   claim if count < 1 << 56 { one_more(count) returns _ and one_more(count) == count + 1 }
 }
 
-pub fn Pass.add(edit self, item: T) {
+pub fn Pass.add(edit self, item: T, fingerprint: Fingerprint? = none) {
   claim identical(@items, old @items + [item]) and @allowance() == (old self).allowance()
+  claim identical(@checksum.fingerprints, old @checksum.fingerprints + [fingerprint])
   claim every known: Progress<T> { @watches(known) == (old self).watches(known) }
   claim @summarizes_all() == (old self).summarizes_all()
 
   @count = one_more(@count)
   @items = proof_only(@items + [item])
+  @checksum.add(fingerprint)
   at = place(@fences, item)
   if at < @fences.size and @fences[at] == item {
     @fence_counts[at] += 1

@@ -1,5 +1,6 @@
 // Laws about whole passes, in terms of a full sort. This file is only here for its proofs, and the
 // package's users can't import it.
+import ./checksum { Fingerprint, differ_in_one }
 import ./marks { count_below, count_through }
 import ./reread { Finder, Outcome, Progress, Rank, are_true }
 
@@ -21,23 +22,36 @@ pub fn use_each_type(
   texts: [AnyText],
   numbers: [Number],
   invoices: [Invoice],
+  fingerprints: [Fingerprint?],
 ) {
-  use_every_call(ranks, memory_limit, ints)
-  use_every_call(ranks, memory_limit, texts)
-  use_every_call(ranks, memory_limit, numbers)
-  use_every_call(ranks, memory_limit, invoices)
+  use_every_call(ranks, memory_limit, ints, fingerprints)
+  use_every_call(ranks, memory_limit, texts, fingerprints)
+  use_every_call(ranks, memory_limit, numbers, fingerprints)
+  use_every_call(ranks, memory_limit, invoices, fingerprints)
 }
 
-fn use_every_call<T: Ordered + Owned + Copy>(ranks: [Rank], memory_limit: Int, items: [T]) {
+fn use_every_call<T: Ordered + Owned + Copy>(
+  ranks: [Rank],
+  memory_limit: Int,
+  items: [T],
+  fingerprints: [Fingerprint?],
+) {
+  if fingerprints.size != items.size { return }
   var finder = Finder<T>.new(ranks, memory_limit)
   _ = finder.held()
-  read_twice(edit finder, items, items)
-  _ = search(ranks, memory_limit, items)
+  read_twice(edit finder, items, fingerprints, items, fingerprints)
+  _ = search(ranks, memory_limit, items, fingerprints)
 }
 
 // The README's loop. Given ranks that exist and the least memory or more, it always ends, and with
-// the answers of a full sort.
-pub fn search<T: Ordered + Owned + Copy>(ranks: [Rank], memory_limit: Int, items: [T]) -> List<T> {
+// the answers of a full sort. Here and below, each item has a fingerprint or none.
+pub fn search<T: Ordered + Owned + Copy>(
+  ranks: [Rank],
+  memory_limit: Int,
+  items: [T],
+  fingerprints: [Fingerprint?],
+) -> List<T> {
+  require fingerprints.size == items.size
   claim terminates
   claim succeeds
     == (memory_limit >= 32 * max(ranks.size, 1)
@@ -49,13 +63,14 @@ pub fn search<T: Ordered + Owned + Copy>(ranks: [Rank], memory_limit: Int, items
   }
 
   var finder = Finder<T>.new(ranks, memory_limit)
-  if read_all(edit finder, items) is :done(answers) { return answers }
+  if read_all(edit finder, items, fingerprints) is :done(answers) { return answers }
   loop {
     invariant finder.ranks == ranks and finder.count == items.size
     invariant are_true(finder.progress, ranks, items)
+    invariant identical(finder.accepted_fingerprints(), fingerprints)
     decreases work_left(finder.progress)
 
-    if read_all(edit finder, items) is :done(answers) { return answers }
+    if read_all(edit finder, items, fingerprints) is :done(answers) { return answers }
   }
 }
 
@@ -66,7 +81,12 @@ spec fn work_left<T: Owned>(known: [Progress<T>]) -> Int {
 }
 
 // Whatever the earlier passes were fed, one that's accepted agrees with a full sort of its items.
-pub fn read_all<T: Ordered + Owned + Copy>(edit finder: Finder<T>, items: [T]) -> Outcome<T> {
+pub fn read_all<T: Ordered + Owned + Copy>(
+  edit finder: Finder<T>,
+  items: [T],
+  fingerprints: [Fingerprint?],
+) -> Outcome<T> {
+  require fingerprints.size == items.size
   spec in_order = items.sorted()
   claim if succeeds and result is :done(answers) {
     answers.size == finder.ranks.size and every i, rank in finder.ranks {
@@ -97,6 +117,19 @@ pub fn read_all<T: Ordered + Owned + Copy>(edit finder: Finder<T>, items: [T]) -
     }
   }
 
+  // One changed fingerprint is always caught, and nothing is lost by a pass that's rejected.
+  claim if old finder.count == items.size
+      and differ_in_one((old finder).accepted_fingerprints(), fingerprints) {
+    fails :items_changed
+  }
+
+  claim if fails {
+    identical(finder.progress, old finder.progress)
+      and finder.count == old finder.count
+      and finder.passes == old finder.passes
+      and identical(finder.accepted_fingerprints(), (old finder).accepted_fingerprints())
+  }
+
   // The rest carry what's known from one pass to the next.
   claim finder.ranks == old finder.ranks
   claim if old finder.count is none {
@@ -112,31 +145,44 @@ pub fn read_all<T: Ordered + Owned + Copy>(edit finder: Finder<T>, items: [T]) -
     finder.count is some(count)
       and count == items.size
       and are_true(finder.progress, finder.ranks, items)
+      and identical(finder.accepted_fingerprints(), fingerprints)
   }
 
   claim if old finder.count is some(count)
       and count == items.size
-      and are_true(old finder.progress, old finder.ranks, items) {
+      and are_true(old finder.progress, old finder.ranks, items)
+      and is_permutation(fingerprints, (old finder).accepted_fingerprints()) {
     succeeds
   }
 
   finder.restart_pass()
   for at, item in items {
     invariant identical(finder.fed(), items[..at])
+    invariant identical(finder.fed_fingerprints(), fingerprints[..at])
 
-    finder.add(item)
+    finder.add(item, fingerprints[at])
   }
 
   proof counts_place_a_bound(items)
   finder.end_pass()
 }
 
-// The same items in any order are never rejected, so rereading them always makes progress.
-pub fn read_twice<T: Ordered + Owned + Copy>(edit finder: Finder<T>, items: [T], replay: [T]) {
-  claim if is_permutation(replay, items) { succeeds }
+// The same items and fingerprints in any order are never rejected, so rereading them always makes
+// progress.
+pub fn read_twice<T: Ordered + Owned + Copy>(
+  edit finder: Finder<T>,
+  items: [T],
+  fingerprints: [Fingerprint?],
+  replay: [T],
+  replay_fingerprints: [Fingerprint?],
+) {
+  require fingerprints.size == items.size and replay_fingerprints.size == replay.size
+  claim if is_permutation(replay, items) and is_permutation(replay_fingerprints, fingerprints) {
+    succeeds
+  }
 
-  _ = read_all(edit finder, items) catch _ { return }
-  _ = read_all(edit finder, replay)
+  _ = read_all(edit finder, items, fingerprints) catch _ { return }
+  _ = read_all(edit finder, replay, replay_fingerprints)
 }
 
 proof fn counts_place_a_bound<T: Ordered + Copy>(items: [T]) {

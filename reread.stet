@@ -12,6 +12,7 @@ pub module
 // Each call claims that it ends and doesn't panic. A `must` line can't take the place of those
 // claims, since every importer would then have to prove the guards for its own type of item.
 
+import ./checksum { Checksum, differ_in_one }
 import ./pass { Pass, choose_pivots, one_more }
 import ./progress { locate, pinned_rank_advances, pins, stored_bounds }
 import ./ranks
@@ -24,6 +25,9 @@ pub type Progress<T: Owned> = progress.Progress<T>
 
 // The answer is strictly between `low` and `high`, as at most `candidates` items are.
 pub type Bracket<T: Owned> = progress.Bracket<T>
+
+// Any whole number that changes if its item is misread, such as the item or a hash of its row.
+pub type Fingerprint = checksum.Fingerprint
 
 // The least memory limit is this many items for each rank.
 pub const min_memory_per_rank = 32
@@ -79,6 +83,7 @@ pub type Finder<T: Ordered + Owned + Copy> {
   pub readonly memory_limit: Int,
   pass: Pass<T>,
   pivots: List<T> = [],
+  accepted_checksum: Checksum = Checksum.new(),
   // How many passes have been accepted.
   pub readonly passes: Size = 0,
   // How many items the stream has. It's none until a pass has been accepted.
@@ -97,6 +102,16 @@ pub type Finder<T: Ordered + Owned + Copy> {
 
 // The items of the pass that's under way.
 pub spec fn Finder.fed(self) -> [T] { @pass.items }
+
+// The fingerprint of each item of the pass that's under way, or none where it had none.
+pub spec fn Finder.fed_fingerprints(self) -> [Fingerprint?] {
+  claim result.size == @fed().size
+
+  @pass.checksum.fingerprints
+}
+
+// The same, for the last pass that was accepted.
+pub spec fn Finder.accepted_fingerprints(self) -> [Fingerprint?] { @accepted_checksum.fingerprints }
 
 // The items that are in memory, with an entry for each copy.
 pub spec fn Finder.stored(self) -> [T] {
@@ -152,15 +167,19 @@ pub fn Finder.held(self) -> Int {
 }
 
 // Feeds in the next item of this pass. Each pass may bring the items in a different order.
-pub fn Finder.add(edit self, item: T) fails Unordered {
+pub fn Finder.add(edit self, item: T, fingerprint: Fingerprint? = none) fails Unordered {
   claim terminates
   claim never panics except [one_more]
   claim fails == (item != item)
   claim if succeeds { identical(@fed(), (old self).fed() + [item]) }
-  claim identical(self, Finder { ..old self, pass: @pass })
+  claim if succeeds {
+    identical(@fed_fingerprints(), (old self).fed_fingerprints() + [fingerprint])
+  }
+
+  claim identical(self, if fails { old self } else { Finder { ..old self, pass: @pass } })
 
   if item != item { fail Unordered {} }
-  @pass.add(item)
+  @pass.add(item, fingerprint)
 
   // There was room for a new sample beside the one that it replaced.
   prove @stored().size + 1 <= @memory_limit
@@ -172,6 +191,8 @@ pub fn Finder.end_pass(edit self) -> Outcome<T> fails Rejection {
   claim terminates
   claim never panics except [one_more]
   spec items = (old self).fed()
+  spec fingerprints = (old self).fed_fingerprints()
+  spec earlier_fingerprints = (old self).accepted_fingerprints()
   claim @fed().size == 0 and @ranks == old @ranks and @memory_limit == old @memory_limit
   claim if fails { identical(self, Finder { ..old self, pass: @pass }) }
 
@@ -180,10 +201,16 @@ pub fn Finder.end_pass(edit self) -> Outcome<T> fails Rejection {
     none => succeeds == every rank in @ranks { rank.position(old @pass.count) is not none }
     some(expected) => if items.size != expected {
       fails :wrong_count(_)
-    } else {
+    } else if is_permutation(fingerprints, earlier_fingerprints) {
       succeeds or not are_true(old @progress, @ranks, items)
     }
   }
+
+  claim if old @count == items.size and differ_in_one(earlier_fingerprints, fingerprints) {
+    fails :items_changed
+  }
+
+  claim if succeeds { identical(@accepted_fingerprints(), fingerprints) }
 
   claim if succeeds {
     @count is some(accepted) and accepted == items.size and are_true(@progress, @ranks, items)
@@ -212,6 +239,7 @@ pub fn Finder.end_pass(edit self) -> Outcome<T> fails Rejection {
     fail :wrong_count(CountMismatch { expected, found: count })
   }
 
+  ended_checksum = ended.checksum
   samples = ended.take_samples()
   @progress = advance(@ranks, @progress, ended)
 
@@ -224,6 +252,7 @@ pub fn Finder.end_pass(edit self) -> Outcome<T> fails Rejection {
   prove summary_memory(@ranks, @memory_limit) >= 5 * (@pivots.size + 2 * @progress.size + 1)
   @passes = one_more(@passes)
   @count = count
+  @accepted_checksum = ended_checksum
   @pass = Pass.next(@progress, @pivots, summary_memory(@ranks, @memory_limit), u64(@passes))
 
   // There's room for the outcome's copy of each rank's bounds.
