@@ -1,7 +1,7 @@
 // Checks which passes are accepted when the items come with fingerprints.
 import random
 import ./helpers { arranged }
-import ./reread { Finder, Fingerprint }
+import ./reread { CountMismatch, Finder, Fingerprint, Outcome, Unordered }
 
 data Row { item: Int, fingerprint: Fingerprint? }
 
@@ -70,4 +70,99 @@ test "a replay is accepted just when it has the first pass's fingerprints" (
     expect finder.progress == plain.progress
     expect finder.passes == plain.passes and finder.count == 256
   }
+}
+
+// Each number from 0 to 9,999.
+const scattered = List.filled_by(10_000, row => row * 7919 % 10_000)
+
+// Returns `scattered` with the second of each pair in place of the first.
+fn scattered_with(changes: [(Int, Int)]) -> List<Int> {
+  scattered.map(item => changes.first_where(change => change.0 == item)?.1 else item)
+}
+
+// Each item is its own fingerprint.
+fn read_checked(edit finder: Finder<Int>, items: [Int]) -> Outcome<Int> {
+  for item in items { finder.add(item, fingerprint: item) }
+  finder.end_pass()
+}
+
+fn read_unchecked(edit finder: Finder<Int>, items: [Int]) -> Outcome<Int> {
+  for item in items { finder.add(item) }
+  finder.end_pass()
+}
+
+test "one misread item is rejected, and nothing is lost" {
+  var finder = Finder<Int>.new([:low_median], 1000)
+  :read_again(known) = read_checked(edit finder, scattered) else panic("it took one pass")
+  expect read_checked(edit finder, scattered_with([(17, 9017)])) fails :items_changed
+  expect finder.passes == 1 and finder.count == 10_000 and finder.progress == known
+  expect read_checked(edit finder, scattered) == :done([4999])
+}
+
+test "changes that cancel in a total are rejected, and another order isn't" {
+  var finder = Finder<Int>.new([:low_median], 1000)
+  _ = read_checked(edit finder, scattered)
+  expect read_checked(edit finder, scattered_with([(17, 18), (9017, 9016)])) fails :items_changed
+  expect read_checked(edit finder, scattered_with([(16, 17), (18, 19)])) fails :items_changed
+  expect read_checked(edit finder, scattered.sorted().reversed()) == :done([4999])
+}
+
+test "how often each fingerprint occurs is checked, even after the answers are in" {
+  var finder = Finder<Int>.new([:low_median], 1000), plain = copy finder
+  expect read_checked(edit finder, [1, 1, 5, 8, 9]) == :done([5])
+  expect read_checked(edit finder, [2, 2, 5, 8, 9]) fails :items_changed
+  expect read_checked(edit finder, [1, 5, 5, 8, 9]) fails :items_changed
+  expect read_checked(edit finder, [9, 1, 8, 1, 5]) == :done([5])
+
+  for items in [[1, 1, 5, 8, 9], [2, 2, 5, 8, 9], [1, 5, 5, 8, 9], [9, 1, 8, 1, 5]] {
+    expect read_unchecked(edit plain, items) == :done([5])
+  }
+}
+
+test "a wrong count is still reported as one, and a restart forgets the fingerprints" {
+  var finder = Finder<Int>.new([:low_median], 1000)
+  _ = read_checked(edit finder, scattered)
+  expect read_checked(edit finder, scattered.filter(item => item != 17)) fails :wrong_count(
+    CountMismatch { expected: 10_000, found: 9999 }
+  )
+  for item in [1, 2, 3] { finder.add(item, fingerprint: item) }
+  finder.restart_pass()
+  expect read_checked(edit finder, scattered) == :done([4999])
+}
+
+test "a first pass that's rejected doesn't fix the fingerprints" {
+  var finder = Finder<Int>.new([:smallest(3)], 1000)
+  expect read_checked(edit finder, [7, 8]) fails :too_few_items(_)
+  expect read_checked(edit finder, [1, 2, 3]) == :done([3])
+  expect read_checked(edit finder, [3, 2, 1]) == :done([3])
+}
+
+test "a refused NaN's fingerprint doesn't count" {
+  var finder = Finder<F64>.new([:low_median], 1000)
+  finder.add(0.5, fingerprint: 10)
+  expect finder.add(0.0 / 0.0, fingerprint: 99) fails Unordered {}
+  finder.add(1.5, fingerprint: 11)
+  finder.add(2.5, fingerprint: 12)
+  expect finder.end_pass() == :done([1.5])
+
+  for (item, fingerprint) in [(2.5, 12), (1.5, 11), (0.5, 10)] { finder.add(item, fingerprint) }
+  expect finder.end_pass() == :done([1.5])
+  for (item, fingerprint) in [(2.5, 12), (1.5, 11), (0.5, 13)] { finder.add(item, fingerprint) }
+  expect finder.end_pass() fails :items_changed
+}
+
+test "fingerprints can't be dropped or begun after the first pass" {
+  items = each([0, 0, 0], [1, 2, 3])
+  var checked = Finder<Int>.new([:low_median], 32), plain = copy checked
+  expect read_checked(edit checked, items) == read_unchecked(edit plain, items)
+  expect read_unchecked(edit checked, items) fails :items_changed
+  expect read_checked(edit plain, items) fails :items_changed
+}
+
+test "the same fingerprints don't excuse items that contradict an answer" {
+  var finder = Finder<Int>.new([:low_median], 32)
+  expect read_checked(edit finder, [1, 2, 3]) == :done([2])
+  for fingerprint in [1, 2, 3] { finder.add(9, fingerprint) }
+  expect finder.end_pass() fails :items_changed
+  expect read_checked(edit finder, [3, 2, 1]) == :done([2])
 }

@@ -12,7 +12,7 @@
 part proofs/pass
 
 import random
-import ./checksum { Checksum, Fingerprint }
+import ./checksum { Checksum, Fingerprint, checksum_grows }
 import ./marks { Mark, are_in_sequence, count_below, count_through, spans }
 import ./progress { Progress, is_exact, pins }
 import ./summary { Summary }
@@ -28,8 +28,10 @@ pub type Pass<T: Ordered + Owned + Copy> {
   pub readonly count: Size = 0,
   pub readonly checksum: Checksum = Checksum.new(),
   pub readonly items: ProofOnly<List<T>> = proof_only([]),
+  pub readonly fingerprints: ProofOnly<List<Fingerprint?>> = proof_only([]),
 }
-  claim @count == @items.size and @count == @checksum.fingerprints.size
+  claim @count == @items.size
+  claim @count == @fingerprints.size and @checksum.is_of(@fingerprints)
   claim @fence_counts.size == @fences.size and @stretches.size == @fences.size + 1
   claim ascends(@fences)
   claim every at, fence in @fences { @fence_counts[at] == @items.count(item => item == fence) }
@@ -139,13 +141,17 @@ pub proof fn counts_far_enough(count: Size) {
 
 pub fn Pass.add(edit self, item: T, fingerprint: Fingerprint? = none) {
   claim identical(@items, old @items + [item]) and @allowance() == (old self).allowance()
-  claim identical(@checksum.fingerprints, old @checksum.fingerprints + [fingerprint])
+  claim identical(@fingerprints, old @fingerprints + [fingerprint])
   claim every known: Progress<T> { @watches(known) == (old self).watches(known) }
   claim @summarizes_all() == (old self).summarizes_all()
 
   @count = one_more(@count)
   @items = proof_only(@items + [item])
-  @checksum.add(fingerprint)
+
+  proof checksum_grows(@checksum, @fingerprints, fingerprint)
+  @fingerprints = proof_only(@fingerprints + [fingerprint])
+  if fingerprint is some(given) { @checksum = @checksum.plus(given) }
+
   at = place(@fences, item)
   if at < @fences.size and @fences[at] == item {
     @fence_counts[at] += 1

@@ -12,7 +12,7 @@ pub module
 // Each call claims that it ends and doesn't panic. A `must` line can't take the place of those
 // claims, since every importer would then have to prove the guards for its own type of item.
 
-import ./checksum { Checksum, differ_in_one }
+import ./checksum { Checksum, checksums_compare, differ_in_one }
 import ./pass { Pass, choose_pivots, one_more }
 import ./progress { locate, pinned_rank_advances, pins, stored_bounds }
 import ./ranks
@@ -49,7 +49,7 @@ pub data Unordered {}
 pub type Rejection =
   | too_few_items(MissingRank)
   | wrong_count(CountMismatch)
-  | items_changed  // The count is right, but the items contradict the earlier passes.
+  | items_changed  // The count is right, but the items or fingerprints contradict earlier passes.
 
 pub data CountMismatch { expected: Size, found: Size }
 pub data MissingRank { rank: Rank, count: Size }
@@ -83,7 +83,8 @@ pub type Finder<T: Ordered + Owned + Copy> {
   pub readonly memory_limit: Int,
   pass: Pass<T>,
   pivots: List<T> = [],
-  accepted_checksum: Checksum = Checksum.new(),
+  checksum: Checksum = Checksum.new(),  // That of every pass that's been accepted.
+  fingerprints: ProofOnly<List<Fingerprint?>> = proof_only([]),
   // How many passes have been accepted.
   pub readonly passes: Size = 0,
   // How many items the stream has. It's none until a pass has been accepted.
@@ -97,6 +98,7 @@ pub type Finder<T: Ordered + Owned + Copy> {
   claim every known in @progress { @pass.watches(known) }
   claim @count is not none or @pass.summarizes_all()
   claim @pivots.size <= @ranks.size
+  claim @checksum.is_of(@fingerprints)
   // Even a full pass leaves room for the bounds and pivots, and for the copies that a call makes.
   claim @pass.allowance() + 9 * max(@ranks.size, 1) <= @memory_limit
 
@@ -107,11 +109,11 @@ pub spec fn Finder.fed(self) -> [T] { @pass.items }
 pub spec fn Finder.fed_fingerprints(self) -> [Fingerprint?] {
   claim result.size == @fed().size
 
-  @pass.checksum.fingerprints
+  @pass.fingerprints
 }
 
 // The same, for the last pass that was accepted.
-pub spec fn Finder.accepted_fingerprints(self) -> [Fingerprint?] { @accepted_checksum.fingerprints }
+pub spec fn Finder.accepted_fingerprints(self) -> [Fingerprint?] { @fingerprints }
 
 // The items that are in memory, with an entry for each copy.
 pub spec fn Finder.stored(self) -> [T] {
@@ -167,6 +169,7 @@ pub fn Finder.held(self) -> Int {
 }
 
 // Feeds in the next item of this pass. Each pass may bring the items in a different order.
+// A replay is rejected unless it has each fingerprint as often as the first accepted pass did.
 pub fn Finder.add(edit self, item: T, fingerprint: Fingerprint? = none) fails Unordered {
   claim terminates
   claim never panics except [one_more]
@@ -240,6 +243,9 @@ pub fn Finder.end_pass(edit self) -> Outcome<T> fails Rejection {
   }
 
   ended_checksum = ended.checksum
+  proof checksums_compare(@checksum, earlier_fingerprints, ended_checksum, fingerprints)
+  if @count is not none and ended_checksum != @checksum { fail :items_changed }
+
   samples = ended.take_samples()
   @progress = advance(@ranks, @progress, ended)
 
@@ -252,7 +258,8 @@ pub fn Finder.end_pass(edit self) -> Outcome<T> fails Rejection {
   prove summary_memory(@ranks, @memory_limit) >= 5 * (@pivots.size + 2 * @progress.size + 1)
   @passes = one_more(@passes)
   @count = count
-  @accepted_checksum = ended_checksum
+  @checksum = ended_checksum
+  @fingerprints = proof_only(fingerprints)
   @pass = Pass.next(@progress, @pivots, summary_memory(@ranks, @memory_limit), u64(@passes))
 
   // There's room for the outcome's copy of each rank's bounds.
