@@ -1,7 +1,7 @@
 // Prints the exact median and 99th percentile of a file that has a whole number on each line.
 // Usage: demo FILE MEMORY_LIMIT
 import io
-import reread { Finder, Progress, Rank }
+import reread { Finder, Outcome, Progress, Rank }
 
 const ranks: List<Rank> = [:low_median, :high_median, :quantile(99, 100)]
 
@@ -11,12 +11,15 @@ NotANumber is Shown {
   fn text(self) -> Text { "line {@line_number} isn't a whole number" }
 }
 
-fn feed(edit finder: Finder<Int>, path: Path) {
+fn read_pass(edit finder: Finder<Int>, path: Path) -> Outcome<Int> {
   var line_number = 0
   io.open(path).each_line(line => {
     line_number += 1
-    finder.add(line.trim().to_int() else fail NotANumber { line_number })
+    number = line.trim().to_int() else fail NotANumber { line_number }
+    finder.add(number, fingerprint: number)
   })
+
+  finder.end_pass()
 }
 
 fn describe(progress: Progress<Int>) -> Text {
@@ -30,8 +33,12 @@ fn main() -> u8 {
   [path, limit] = Env.args() else return usage()
   var finder = Finder<Int>.new(ranks, memory_limit: limit.to_int() else return usage())
   loop {
-    feed(edit finder, "{path}")
-    outcome = finder.end_pass()
+    outcome = read_pass(edit finder, "{path}") catch e {
+      // After a good pass, a bad line or a rejected pass means that the file isn't what it was.
+      if finder.passes > 0 and e is not io.Error(_) { Log.line("the items changed between passes") }
+      fail e
+    }
+
     Console.print("After pass {finder.passes}:")
     for i, progress in finder.progress { Console.print("  {ranks[i]} is {describe(progress)}") }
     if outcome is :done(_) { return 0 }

@@ -13,6 +13,7 @@ test "$(tail -n 3 tmp/demo.out | sed 's/.* is //')" = "$expected"
 printf '1\nten\n' > tmp/bad.txt
 if tmp/demo tmp/bad.txt 500 2> tmp/demo.err; then exit 1; fi
 grep -q "line 2 isn't a whole number" tmp/demo.err
+if grep -q changed tmp/demo.err; then exit 1; fi
 
 # Runs the demo on a file that's been edited by the sed script $1 when it's read the second time.
 # The first read is of a named pipe, and the edited file takes its name before that read can end.
@@ -31,11 +32,12 @@ run_on_changing_file() {
   cat tmp/demo.out tmp/demo.err
 }
 
-# After the edit $1, the demo has to fail with the message $2, and print only the first pass.
+# After the edit $1, the demo has to say so, fail with the reason $2, and print only the first pass.
 check_change_is_reported() {
   run_on_changing_file "$1"
   test "$status" -eq 1
   head -n 4 tmp/unchanged.out | diff - tmp/demo.out
+  grep -q 'the items changed' tmp/demo.err
   grep -qF "$2" tmp/demo.err
 }
 
@@ -45,4 +47,7 @@ test "$status" -eq 0
 grep -q 'low_median is 4999$' tmp/demo.out
 cp tmp/demo.out tmp/unchanged.out
 
-check_change_is_reported 's/^17$/9017/' 'the items changed'
+check_change_is_reported 's/^17$/9017/' 'contradict the earlier passes'
+check_change_is_reported 's/^17$/18/; s/^9017$/9016/' 'contradict the earlier passes'
+check_change_is_reported '/^17$/d' 'this pass had 9999 items'
+check_change_is_reported '3s/.*/ten/' "line 3 isn't a whole number"
