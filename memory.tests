@@ -48,6 +48,25 @@ test "held() counts every item that a finder really holds" {
   expect finder.passes > 1
 }
 
+// Returns all the bytes that a search asks the heap for.
+fn bytes_to_search(numbers: [Int], has_fingerprints: Bool) -> Int {
+  sim.bytes_allocated(() => {
+    var finder = Finder<Int>.new([:low_median], 100)
+    loop {
+      for n in numbers {
+        finder.add(n, if has_fingerprints { i128(n) } else { none })
+      }
+
+      if finder.end_pass() is :done(_) { break }
+    }
+  })
+}
+
+test "fingerprints take nothing from the heap, however long the stream" {
+  numbers = arranged(:shuffled, each(10, 20_000))
+  expect bytes_to_search(numbers, true) == bytes_to_search(numbers, false)
+}
+
 // Searches streams of many lengths, so that some passes end with every summary full. Before each
 // pass that's accepted, one is restarted, and one is rejected for its count.
 pub fn search_heavy_items(rank_count: Size, memory_limit: Int) {

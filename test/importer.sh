@@ -13,7 +13,8 @@ cd auditor
 stet add "$package" me/reread
 
 cat > src/main.stet <<'END'
-import me/reread { Finder }
+import fnv
+import me/reread { Finder, Fingerprint }
 
 data Invoice { cents: Int, payee: Text }
 Invoice is Ordered
@@ -26,6 +27,21 @@ fn median<T: Ordered + Owned + Copy>(items: [T]) -> T {
   }
 }
 
+// Whether a replay that starts with `misread` is rejected, though that can't move the answer.
+fn is_caught<T: Ordered + Owned + Copy>(
+  items: [T],
+  misread: T,
+  fingerprint: fn(T) -> Fingerprint,
+) -> Bool {
+  var finder = Finder<T>.new([:largest(1)], memory_limit: 32)
+  for item in items { finder.add(item, fingerprint(item)) }
+  _ = finder.end_pass()
+  finder.add(misread, fingerprint(misread))
+  for item in items[1..] { finder.add(item, fingerprint(item)) }
+  _ = finder.end_pass() catch :items_changed { return true }
+  false
+}
+
 fn main() {
   // This has each number from 0 to 999 three times.
   numbers = List.filled_by(3000, i => i * 7919 % 1000)
@@ -34,6 +50,11 @@ fn main() {
   Console.print("{median(numbers.map(n => F64(n) / 4.0))}")
   Console.print("{median(numbers.map(n => (n / 100, F64(n % 100) / 2.0)))}")
   Console.print("{median(numbers.map(n => Invoice { cents: n / 10, payee: "no. {n % 10}" }))}")
+
+  // A fingerprint can be a negative Int, or a u64.
+  Console.print("{is_caught(numbers, -1, n => n)}")
+  Console.print("{is_caught(numbers.map(n => "{n}"), "1", row => fnv.hash_64(row))}")
+  Console.print("{is_caught(numbers.map(n => F64(n)), -0.5, x => x.bits())}")
 }
 END
 
@@ -43,6 +64,9 @@ row 499
 124.75
 (4, 49.5)
 Invoice { cents: 49, payee: "no. 9" }
+true
+true
+true
 END
 
 stet release
