@@ -34,3 +34,8 @@ test "a rank that no stream has isn't valid" {
   rank: Rank = each(:smallest(0), :largest(-1), :quantile(-1, 2), :quantile(3, 2), :quantile(0, 0))
   expect not rank.is_valid()
 }
+
+test "an impossible rank has no position" {
+  rank: Rank = each(:smallest(0), :largest(-1), :quantile(-1, 2), :quantile(3, 2), :quantile(1, 0))
+  expect rank.position(each(0, 10)) is none
+}

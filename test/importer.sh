@@ -14,7 +14,7 @@ stet add "$package" me/reread
 
 cat > src/main.stet <<'END'
 import fnv
-import me/reread { Finder, Fingerprint }
+import me/reread { Finder, Fingerprint, Rank }
 
 data Invoice { cents: Int, payee: Text }
 Invoice is Ordered
@@ -55,6 +55,10 @@ fn main() {
   Console.print("{is_caught(numbers, -1, n => n)}")
   Console.print("{is_caught(numbers.map(n => "{n}"), "1", row => fnv.hash_64(row))}")
   Console.print("{is_caught(numbers.map(n => F64(n)), -0.5, x => x.bits())}")
+
+  for rank in [Rank.smallest(0), :quantile(1, 0)] {
+    Console.print(if rank.position(10) is some(at) { "{at}" } else { "no position" })
+  }
 }
 END
 
@@ -67,6 +71,8 @@ Invoice { cents: 49, payee: "no. 9" }
 true
 true
 true
+no position
+no position
 END
 
 stet release
