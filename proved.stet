@@ -39,8 +39,25 @@ fn use_every_call<T: Ordered + Owned + Copy>(
   if fingerprints.size != items.size { return }
   var finder = Finder<T>.new(ranks, memory_limit)
   _ = finder.held()
+  if finder.progress.first() is some(known) { ask_progress(known, known) }
   read_twice(edit finder, items, fingerprints, items, fingerprints)
   _ = search(ranks, memory_limit, items, fingerprints)
+}
+
+// Exporting a type exports its methods, so an importer can make these calls too, with any values.
+pub fn ask_rank(rank: Rank, count: Size) {
+  claim terminates
+  claim never panics
+
+  _ = rank.is_valid()
+  _ = rank.position(count)
+}
+
+pub fn ask_progress<T: Ordered + Owned>(now: Progress<T>, earlier: Progress<T>) {
+  claim terminates
+  claim never panics
+
+  _ = now.follows(earlier)
 }
 
 // The README's loop. Given ranks that exist and the least memory or more, it always ends, and with

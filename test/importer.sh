@@ -12,6 +12,11 @@ stet new auditor tool empty > /dev/null
 cd auditor
 stet add "$package" me/reread
 
+# A `require` stops a program that breaks it, so no call that an importer can reach may have one.
+stet doc me/reread -v > calls.txt
+grep -q 'pub fn Rank.position' calls.txt
+if grep 'pub fn.*require' calls.txt; then exit 1; fi
+
 cat > src/main.stet <<'END'
 import fnv
 import me/reread { Finder, Fingerprint, Rank }
