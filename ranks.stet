@@ -16,13 +16,13 @@ pub fn Rank.is_valid(self) -> Bool {
   }
 }
 
-// Returns the rank's index in a sorted list of `count` items, or none if the list is too short.
+// Returns the rank's index in a sorted list of `count` items, or none if it has no such rank.
 pub fn Rank.position(self, count: Size) -> Size? {
-  require @is_valid()
   claim if result is some(at) { at < count and @is_at(at, count) }
-  claim (result is none) == (count == 0 or (self is :smallest(n) | :largest(n) and n > count))
+  claim (result is none)
+    == (not @is_valid() or count == 0 or (self is :smallest(n) | :largest(n) and n > count))
 
-  if count == 0 { return none }
+  if not @is_valid() or count == 0 { return none }
   match self {
     :smallest(n) => if n <= count { n - 1 } else { none }
     :largest(n) => if n <= count { count - n } else { none }

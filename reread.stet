@@ -293,7 +293,6 @@ fn advance<T: Ordered + Owned + Copy>(
   earlier: [Progress<T>],
   take ended: Pass<T>,
 ) -> List<Progress<T>> fails Rejection {
-  require every rank in ranks { rank.is_valid() }
   require earlier.size == ranks.size or (earlier.is_empty() and ended.summarizes_all())
   claim if are_true(earlier, ranks, old ended.items)
       and every known in earlier { (old ended).watches(known) } {
