@@ -89,7 +89,7 @@ pub proof fn checksum_grows(before: Checksum, earlier: [Fingerprint?], next: Fin
   if next is some(given) {
     wrapped_sum(count_of(earlier), 1)
     wrapped_sum(total_of(earlier), given)
-    wrapped_sum(scrambled_of(earlier), scramble(given))
+    wrapped_sum(scrambled_of(earlier), scramble(given))  // All three sums wrap the same way.
   }
 }
 
