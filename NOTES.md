@@ -3,22 +3,27 @@
 None.
 
 ## Rules that must always hold
-1. An answer equals the item that a full sort would put at that rank, however many duplicates there are.
+1. An answer equals the item that a full sort would put at that rank, if each item were written out as many times as it weighs, however many duplicates there are.
 2. The bounds that I'm shown are true: my answer is between them.
 3. No pass is wasted. Each one settles every open rank or leaves it fewer candidates, so the rereading ends.
 4. It never holds more items than my memory limit, even in the middle of a call.
 5. A replay with a different number of items is rejected, and costs me nothing that earlier passes found.
-6. A replay of the same items with the same fingerprints, in any order, is never rejected.
+6. A replay of the same items with the same weights and fingerprints, in any order, is never rejected.
 7. A replay of the right length in which just one fingerprint differs is always rejected, and costs me nothing that earlier passes found.
-8. All of that holds for any ordered type of item, and every call that I can reach comes back without a panic.
+8. A replay of the right length in which just one weight differs is always rejected, and costs me nothing that earlier passes found.
+9. All of that holds for any ordered type of item, with or without weights, and every call that I can reach comes back without a panic.
 
 ## Other rules
-- The memory limit counts items.
+- The memory limit counts items, whatever they weigh.
 - The least memory is 32 items a rank.
 - The caller names the low or the high median.
-- A NaN is refused. Neither it nor its fingerprint counts.
-- Without fingerprints, a replay of the right length is rejected only if it contradicts what's known.
-- A pass that's rejected or restarted is thrown away whole, with its fingerprints, and the next item begins a new one. The count and the fingerprints are fixed by the first pass that's accepted.
+- An item given no weight weighs 1. A replay may give it the weight 1 instead, or the other way round.
+- An item of weight 0 is never an answer or a bound. It counts as fed, and so does its fingerprint.
+- A bracket's candidates and the `count` in `:too_few_items` are weights. The stream's count is of items.
+- A NaN is refused as a NaN, whatever its weight. A negative weight is refused, and so is one that would take the weights given in a pass past 10^16. Items given no weight don't count toward that.
+- A refused item leaves no trace in the count, the weight or the fingerprints, and the pass goes on.
+- Without fingerprints, a replay of the right length and total weight is rejected only if it contradicts what's known.
+- A pass that's rejected or restarted is thrown away whole, with its weights and fingerprints, and the next item begins a new one. The count, the total weight and the fingerprints are fixed by the first pass that's accepted.
 - A pass after the answers are in is checked like any other, and returns the same answers.
 - Items that compare equal are interchangeable, so an answer may be 0.0 where a stable sort has -0.0.
 - The same calls always give the same bounds and take the same number of passes. The pivots' seeds stay fixed, since an audit has to be repeatable.
@@ -26,3 +31,4 @@ None.
 - Fingerprints are compared as numbers, so the Int -1 isn't the u64 with the same bits.
 - A rank that no stream has, such as `:smallest(0)`, has no `position`.
 - Ranks may repeat, and there may be none. A search for none still needs a limit of 32.
+- The demo takes the lines `20` and `20 1` for the same row, so a file that changes from one to the other hasn't changed.
