@@ -1,5 +1,9 @@
 // A mark records roughly where one item would be in a full sort of the stream. A short list of
 // marks can stand for a stream of any length, and dropping some of them leaves the rest true.
+//
+// Positions and counts here are among the copies that weighted items stand for.
+
+import ./weights { Weight, copies_of, paired, written_out }
 
 // In a full sort, `copies` items that equal `item` are side by side, and the first of them has an
 // index from `earliest` to `latest`. If the two differ, the stream may have more copies than that.
@@ -66,38 +70,41 @@ pub fn Mark.shifted(take self, count: Size) -> Mark<T> {
 }
 
 // Takes the ascending marks of a stream of `count` items, and returns those of the same stream with
-// a sorted batch added to it. Items are moved and never copied, so none is held twice.
+// a sorted batch added to it. Items are moved and never copied, so none is held twice. `weights`
+// has the weight of each item of the batch, or is empty if they all weigh 1.
 pub fn merge<T: Ordered + Owned>(
   take marks: List<Mark<T>>,
   count: Size,
   take batch: List<T>,
+  weights: [Weight],
   items: ProofOnly<List<T>>,
 ) -> List<Mark<T>> {
+  spec entries = paired(old batch, weights)
+  spec all = written_out(entries)
   spec is_sound =
     count == items.size and describes(old marks, items) and (old batch).sorted((a, b) => a < b)
-  claim if is_sound { describes(result, items + old batch) }
+  claim if is_sound { describes(result, items + all) }
   spec did_span = spans(old marks, count)
-  claim if did_span { spans(result, count + old batch.size) }
+  claim if did_span { spans(result, count + all.size) }
   claim result.size <= old marks.size + old batch.size
 
-  spec all = batch
   spec start_size = marks.size
-  batch_size = batch.size
-  var merged = List<Mark<T>>()
-  merged.reserve(marks.size + batch_size)
+  var merged = List<Mark<T>>(), added: Size = 0
+  merged.reserve(marks.size + batch.size)
   marks.reverse()  // The least is now last, where it's cheap to remove.
-  for added, item in take batch {
-    invariant merged.size + marks.size <= start_size + added
+  for at, item in take batch {
+    invariant added == written_out(entries[..at]).size
+    invariant merged.size + marks.size <= start_size + at
     invariant if did_span { will_span(merged, marks, count, added) }
-    invariant if is_sound { is_merging(merged, marks, items, all[..added]) }
+    invariant if is_sound { is_merging(merged, marks, items, written_out(entries[..at])) }
     invariant if is_sound {
-      added == all.size or every mark in merged { mark.item <= all[added] }
+      at == entries.size or every mark in merged { mark.item <= entries[at].item }
     }
 
     while marks.last() is some(next) and next.item <= item {
-      invariant merged.size + marks.size <= start_size + added
+      invariant merged.size + marks.size <= start_size + at
       invariant if did_span { will_span(merged, marks, count, added) }
-      invariant if is_sound { is_merging(merged, marks, items, all[..added]) }
+      invariant if is_sound { is_merging(merged, marks, items, written_out(entries[..at])) }
       invariant if is_sound {
         every mark in merged { mark.item <= item }
       }
@@ -106,20 +113,18 @@ pub fn merge<T: Ordered + Owned>(
     }
 
     // Any of the old items that are below the next mark may be below this item too.
-    append(
-      edit merged,
-      item,
-      (marks.last()?.latest else count) + added,
-      proof_only(items + all[..added]),
-    )
+    latest = (marks.last()?.latest else count) + added
+    weight = weights.get(at) else 1
+    append(edit merged, item, weight, latest, proof_only(items + written_out(entries[..at])))
+    added += weight
   }
 
   while marks.pop() is some(mark) {
-    invariant merged.size + marks.size <= start_size + batch_size
-    invariant if did_span { will_span(merged, marks, count, batch_size) }
+    invariant merged.size + marks.size <= start_size + entries.size
+    invariant if did_span { will_span(merged, marks, count, added) }
     invariant if is_sound { is_merging(merged, marks, items, all) }
 
-    merged.push(mark.shifted(batch_size))
+    merged.push(mark.shifted(added))
   }
 
   merged
@@ -172,6 +177,7 @@ spec fn will_span<T: Owned>(merged: [Mark<T>], left: [Mark<T>], count: Int, adde
 fn append<T: Ordered + Owned>(
   edit marks: List<Mark<T>>,
   take item: T,
+  weight: Weight,
   latest: Size,
   items: ProofOnly<List<T>>,
 ) {
@@ -180,7 +186,8 @@ fn append<T: Ordered + Owned>(
     and (count_through(items, old item) <= latest
       or any mark in old marks { mark.item == old item })
   claim if is_sound {
-    describes(marks, items + [old item]) and every mark in marks { mark.item <= old item }
+    describes(marks, items + copies_of(old item, weight))
+      and every mark in marks { mark.item <= old item }
   }
 
   claim marks.size <= old marks.size + 1
@@ -188,14 +195,14 @@ fn append<T: Ordered + Owned>(
   var earliest = 0
   if edit marks.last() is some(last) {
     if last.item == item {
-      last.copies += 1
+      last.copies += weight
       return
     }
 
     earliest = last.earliest + last.copies
   }
 
-  marks.push(Mark { item, earliest, latest, copies: 1 })
+  marks.push(Mark { item, earliest, latest, copies: weight })
 }
 
 // Returns the most items that can lie strictly between two marks, of which `low` is the lower.

@@ -27,6 +27,6 @@ test "a position beyond the marks isn't located" {
 
 test "exact marks settle every position" (items: List<u8>) {
   in_order = items.sorted()
-  marks = merge<u8>([], 0, in_order, proof_only([]))
+  marks = merge<u8>([], 0, in_order, [], proof_only([]))
   for position, item in in_order { expect locate(marks, position) == :settled(item) }
 }

@@ -76,7 +76,7 @@ fn Summary.merge_batch(edit self) {
   batch.sort()
   spec sorted = batch
   added = batch.size
-  @marks = merge(replace(edit @marks, []), @marked_count, batch, @marked)
+  @marks = merge(replace(edit @marks, []), @marked_count, batch, [], @marked)
   @marked_count += added
   proof reordered(@marks, @marked + sorted, items)
   @marked = proof_only(items)
