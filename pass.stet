@@ -161,7 +161,7 @@ pub fn Pass.add(edit self, item: T, fingerprint: Fingerprint? = none) {
   edit stretch = @stretches[at]
   stretch.count += 1
   if edit stretch.summary is some(summary) {
-    summary.add(item)
+    summary.add(item, 1)
     if @rng.below(stretch.count) == 0 { stretch.sample = item }
   }
 }

@@ -4,7 +4,9 @@
 // are thinned to half of the memory. The least and the greatest item are always kept, so their
 // marks are exact, and that's why every pass rules something out.
 
+import ./batch { Batch }
 import ./marks { Mark, describes, gap, merge, reordered, spans }
+import ./weights { Weight, copies_of, paired, written_out }
 
 // Half of this holds the least and the greatest item.
 pub type Capacity = Int where it >= 4
@@ -16,21 +18,20 @@ type Gap = Int where 0 <= it <= 2 * Size.largest()
 pub type Summary<T: Ordered + Owned + Copy> {
   pub readonly capacity: Capacity,
   marks: List<Mark<T>> = [],
-  marked_count: Size = 0,  // How many items the marks stand for.
-  max_gap: Gap = 0,        // The most items that may lie between two neighboring marks.
-  batch: List<T> = [],
+  max_gap: Gap = 0,  // The most weight that may lie between two neighboring marks.
+  batch: Batch<T> = :plain([]),
   marked: ProofOnly<List<T>> = proof_only([]),
 }
-  claim @marked_count == @marked.size and describes(@marks, @marked)
-  claim spans(@marks, @marked_count)
-  claim @marks.size + @batch.size <= @capacity
-  claim @marked_count + @batch.size <= Size.largest()
+  claim describes(@marks, @marked) and spans(@marks, @marked.size)
+  claim @marks.size + @batch.size() <= @capacity
 
-// Every item that has been added, in that order.
-pub spec fn Summary.items(self) -> [T] { @marked + @batch }
+// Every item that has been added, in that order, and as many times as it weighs.
+pub spec fn Summary.items(self) -> [T] { @marked + written_out(@batch.entries()) }
 
 // The items that are in memory.
-pub spec fn Summary.stored(self) -> [T] { @marks.map(mark => mark.item) + @batch }
+pub spec fn Summary.stored(self) -> [T] {
+  @marks.map(mark => mark.item) + @batch.entries().map(entry => entry.item)
+}
 
 pub fn Summary.new(capacity: Capacity) -> Summary<T> {
   claim result.items().size == 0 and result.capacity == capacity
@@ -42,19 +43,22 @@ pub fn Summary.new(capacity: Capacity) -> Summary<T> {
 pub fn Summary.held(self) -> Int {
   claim result == @stored().size and result <= @capacity
 
-  @marks.size + @batch.size
+  @marks.size + @batch.size()
 }
 
-pub fn Summary.add(edit self, item: T) {
-  require @marked_count + @batch.size < Size.largest()
-  claim identical(@items(), (old self).items() + [item]) and @capacity == old @capacity
+pub fn Summary.add(edit self, item: T, weight: Weight) {
+  claim identical(@items(), (old self).items() + copies_of(item, weight))
+    and @capacity == old @capacity
 
   if @held() >= @capacity {
+    // Gaps grow by about an item's weight a batch. But an item that outweighs them keeps its mark,
+    // so the rest of its weight doesn't widen them.
+    step = @batch.mean_weight(most: @max_gap + 1)
     @merge_batch()
-    @thin()
+    @thin(step)
   }
 
-  @batch.push(item)
+  @batch.push(item, weight)
 }
 
 // Returns the marks in ascending order. They're all exact if the items fit in the capacity, or if
@@ -68,21 +72,21 @@ pub fn Summary.into_marks(take self) -> List<Mark<T>> {
 }
 
 fn Summary.merge_batch(edit self) {
-  claim identical(@marked, (old self).items()) and @batch.is_empty() and @capacity == old @capacity
+  claim identical(@marked, (old self).items()) and @batch.size() == 0 and @capacity == old @capacity
   claim @marks.size <= (old self).stored().size
 
   spec items = @items()
-  var batch = replace(edit @batch, [])
-  batch.sort()
-  spec sorted = batch
-  added = batch.size
-  @marks = merge(replace(edit @marks, []), @marked_count, batch, [], @marked)
-  @marked_count += added
+  (batch, weights) = replace(edit @batch, :plain([])).into_sorted()
+  spec sorted = written_out(paired(batch, weights))
+  marked_weight = if @marks.last() is some(last) { last.earliest + last.copies } else { 0 }
+  @marks = merge(replace(edit @marks, []), marked_weight, batch, weights, @marked)
   proof reordered(@marks, @marked + sorted, items)
   @marked = proof_only(items)
 }
 
-fn Summary.thin(edit self) {
+// If the limit on gaps has to grow, it tries `step` more first.
+fn Summary.thin(edit self, take step: Int) {
+  require 1 <= step <= @max_gap + 1
   claim @marks.size <= @capacity / 2
   claim identical(self, Summary { ..old self, marks: @marks, max_gap: @max_gap })
 
@@ -91,7 +95,7 @@ fn Summary.thin(edit self) {
 
   // A gap never closes, and a stream can land in the widest one batch after batch. So the limit
   // grows only by about as much as it has to. Growing it by a percentage would compound.
-  var needed = needed_marks(@marks, @max_gap), step = 1
+  var needed = needed_marks(@marks, @max_gap)
   while needed.size > room {
     invariant are_ascending_indexes(needed, @marks.size) and has_both_ends(needed, @marks.size)
     invariant 1 <= step <= @max_gap + 1 and (@max_gap < Size.largest() or needed.size == 2)

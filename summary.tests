@@ -1,9 +1,13 @@
 import ./helpers { Order, arranged, expect_true_marks }
 
 fn summarize(items: [Int], capacity: Capacity) -> List<Mark<Int>> {
+  summarize_weighted(items.map(item => (item, 1)), capacity)
+}
+
+fn summarize_weighted(pairs: [(Int, Int)], capacity: Capacity) -> List<Mark<Int>> {
   var summary = Summary<Int>.new(capacity)
-  for item in items {
-    summary.add(item)
+  for (item, weight) in pairs {
+    summary.add(item, weight)
     expect summary.held() <= capacity
   }
 
@@ -39,4 +43,28 @@ test "the gaps stay small in any order" {
   // Two hundred evenly spaced marks would have gaps of 100.
   limit = if order is :converging { 1500 } else { 250 }
   for i in 1..marks.size { expect gap(marks[i - 1], marks[i]) <= limit }
+}
+
+test "the marks of weighted items are true of their copies" (bytes: List<(u8, u8)>, spare: u8) {
+  pairs = bytes.map(((item, weight)) => (Int(item), [1, 1, 1, 2, 30][weight % 5]))
+  copies = pairs.flat_map(((item, weight)) => List.filled(weight, item))
+  marks = summarize_weighted(pairs, 4 + Int(spare) % 8)
+  expect_true_marks(marks, copies)
+  expect marks.first()?.item == copies.min() and marks.last()?.item == copies.max()
+  expect marks.is_empty() or (is_exact(marks[0]) and is_exact(marks[marks.size - 1]))
+}
+
+test "an item takes one place, whatever it weighs" {
+  marks = summarize_weighted(arranged(each(Order.all), 100).map(item => (item, 1 << 40)), 100)
+  expect marks.size == 100 and marks.all(mark => is_exact(mark) and mark.copies == 1 << 40)
+}
+
+test "the gaps stay as small among heavy items, and a few huge ones don't widen them" {
+  order = each(Order.all)
+  weight = each(1, 1_000_000)
+  pairs =
+    arranged(order, 20_000).map(item => (item, if item % 2000 == 7 { 1 << 50 } else { weight }))
+  marks = summarize_weighted(pairs, 400)
+  limit = if order is :converging { 1500 } else { 250 }
+  for i in 1..marks.size { expect gap(marks[i - 1], marks[i]) <= limit * weight }
 }

@@ -1,0 +1,69 @@
+// The items that a summary hasn't merged yet, in the order that they came.
+
+import ./weights { Weight, Weighted, copies_of, paired, written_out }
+
+// A batch is plain until an item weighs more than 1, so a stream without weights stores none.
+pub type Batch<T: Owned> = plain(List<T>) | weighted(List<Weighted<T>>)
+
+pub spec fn Batch.entries(self) -> [Weighted<T>] {
+  match self {
+    :plain(items) => paired(items, [])
+    :weighted(entries) => entries
+  }
+}
+
+pub fn Batch.size(self) -> Size {
+  claim result == @entries().size
+
+  match self {
+    :plain(items) => items.size
+    :weighted(entries) => entries.size
+  }
+}
+
+pub fn Batch.push(edit self, take item: T, weight: Weight) {
+  claim identical(@entries(), (old self).entries() + [Weighted { item: old item, weight }])
+
+  if weight > 1 and edit self is :plain(items) { self = :weighted(weighing_one(items.take())) }
+  match edit self {
+    :plain(items) => items.push(item)
+    :weighted(entries) => entries.push(Weighted { item, weight })
+  }
+}
+
+fn weighing_one<T: Owned>(take items: List<T>) -> List<Weighted<T>> {
+  claim identical(result, paired(old items, []))
+
+  var entries = List<Weighted<T>>()
+  for item in take items { entries.push(Weighted { item, weight: 1 }) }
+  entries
+}
+
+// Returns the mean weight of the items, as if none weighed more than `most`.
+pub fn Batch.mean_weight(self, most: Int) -> Int {
+  require most >= 1 and @size() >= 1
+  claim 1 <= result <= most
+
+  :weighted(entries) = self else return 1
+  entries.sum(entry => min(entry.weight, most)) / entries.size
+}
+
+// Returns the items in ascending order, and their weights unless they all weigh 1.
+pub fn Batch.into_sorted<T: Ordered + Owned>(take self) -> (List<T>, List<Weight>) {
+  claim result.0.sorted((a, b) => a < b)
+  claim is_permutation(paired(result.0, result.1), (old self).entries())
+
+  match take self {
+    :plain(items) => (items.sorted(), [])
+    :weighted(entries) => sort_and_split(entries)
+  }
+}
+
+fn sort_and_split<T: Ordered + Owned>(take entries: List<Weighted<T>>) -> (List<T>, List<Weight>) {
+  entries.sort_with((a, b) => a.item < b.item)  // `sort_by` could copy each item, as its key.
+  weights = entries.map(entry => entry.weight)
+  var items = List<T>()
+  items.reserve(entries.size)
+  for entry in take entries { items.push(entry.item) }
+  (items, weights)
+}
