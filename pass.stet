@@ -8,6 +8,8 @@
 // each open stretch also draws one of its items at random. If that turns out to be inside a new
 // bracket, it's a pivot: one more fence in the next pass, which splits the bracket as in
 // quickselect.
+//
+// An item is counted and drawn by its weight, as that many copies of it would be.
 
 part proofs/pass
 
@@ -16,6 +18,7 @@ import ./checksum { Checksum, Fingerprint, checksum_grows }
 import ./marks { Mark, are_in_sequence, count_below, count_through, spans }
 import ./progress { Progress, is_exact, pins }
 import ./summary { Summary }
+import ./weights { copies_of }
 
 type Stretch<T: Ordered + Owned + Copy> { count: Size = 0, summary: Summary<T>?, sample: T? = none }
 
@@ -25,12 +28,15 @@ pub type Pass<T: Ordered + Owned + Copy> {
   fence_counts: List<Size>,
   stretches: List<Stretch<T>>,
   rng: random.Rng,
-  pub readonly count: Size = 0,
+  pub readonly count: Size = 0,  // How many items were fed, whatever they weigh.
+  pub readonly weight: Size = 0,
+  pub readonly given_weight: Size = 0,  // The same, without the items that were given no weight.
   pub readonly checksum: Checksum = Checksum.new(),
+  // Each item, as many times as it weighs.
   pub readonly items: ProofOnly<List<T>> = proof_only([]),
   pub readonly fingerprints: ProofOnly<List<Fingerprint?>> = proof_only([]),
 }
-  claim @count == @items.size
+  claim @weight == @items.size and @given_weight <= @weight <= @given_weight + @count
   claim @count == @fingerprints.size and @checksum.is_of(@fingerprints)
   claim @fence_counts.size == @fences.size and @stretches.size == @fences.size + 1
   claim ascends(@fences)
@@ -41,7 +47,7 @@ pub type Pass<T: Ordered + Owned + Copy> {
 
 // Starts a pass that summarizes everything, in a `memory` of that many items.
 pub fn Pass.first(memory: Int) -> Pass<T> {
-  claim result.items.size == 0 and result.stored().size == 0 and result.allowance() <= memory
+  claim result.is_empty() and result.stored().size == 0 and result.allowance() <= memory
   claim result.summarizes_all()
 
   Pass.fenced([], [true], memory, 0)
@@ -51,7 +57,7 @@ pub fn Pass.first(memory: Int) -> Pass<T> {
 // Each pass needs a new `seed`, or an unlucky draw would be repeated.
 // It's inline so that each caller can prove that its `memory` is enough.
 pub inline fn Pass.next(known: [Progress<T>], pivots: [T], memory: Int, seed: u64) -> Pass<T> {
-  claim result.items.size == 0 and result.stored().size <= pivots.size + 2 * known.size
+  claim result.is_empty() and result.stored().size <= pivots.size + 2 * known.size
   claim result.allowance() <= max(memory, 0) + pivots.size + 2 * known.size
   claim every progress in known { result.watches(progress) }
 
@@ -92,7 +98,7 @@ fn Pass.fenced(take fences: List<T>, is_open: [Bool], memory: Int, seed: u64) ->
   require is_open.size == fences.size + 1
   require memory >= 5 * is_open.count(open => open)  // That's the least Capacity, and a sample.
   require memory <= Int.max_value() - fences.size
-  claim result.items.size == 0 and result.allowance() <= max(memory, 0) + old fences.size
+  claim result.is_empty() and result.allowance() <= max(memory, 0) + old fences.size
   claim identical(result.fences, old fences) and result.stored().size == old fences.size
   claim every at, stretch in result.stretches { (stretch.summary is not none) == is_open[at] }
 
@@ -132,37 +138,48 @@ pub fn Pass.held(self) -> Int {
 }
 
 // This is the package's only panic. Counting that far takes years, even at a billion a second.
-pub fn one_more(count: Size) -> Size { Size.of(count + 1) else panic("can't count past 2^56") }
-
-// The claims about panics let `one_more` off, so this says how far it's sure to count.
-pub proof fn counts_far_enough(count: Size) {
-  claim if count < 1 << 56 { one_more(count) returns _ and one_more(count) == count + 1 }
+pub fn count_up(count: Size, more: Size) -> Size {
+  Size.of(count + more) else panic("can't count past 2^56")
 }
 
-pub fn Pass.add(edit self, item: T, fingerprint: Fingerprint? = none) {
-  claim identical(@items, old @items + [item]) and @allowance() == (old self).allowance()
+// The claims about panics let `count_up` off, so this says how far it's sure to count.
+pub proof fn counts_far_enough(count: Size, more: Size) {
+  claim if count + more <= 1 << 56 {
+    count_up(count, more) returns _ and count_up(count, more) == count + more
+  }
+}
+
+pub fn Pass.add(edit self, item: T, given_weight: Size? = none, fingerprint: Fingerprint? = none) {
+  claim identical(@items, old @items + copies_of(item, given_weight else 1))
+  claim @given_weight == old @given_weight + (given_weight else 0)
+  claim @allowance() == (old self).allowance()
   claim identical(@fingerprints, old @fingerprints + [fingerprint])
   claim every known: Progress<T> { @watches(known) == (old self).watches(known) }
   claim @summarizes_all() == (old self).summarizes_all()
 
-  @count = one_more(@count)
-  @items = proof_only(@items + [item])
+  weight = given_weight else 1
+  @count = count_up(@count, 1)
+  @weight = count_up(@weight, weight)
+  @given_weight += given_weight else 0
+  @items = proof_only(@items + copies_of(item, weight))
 
   proof checksum_grows(@checksum, @fingerprints, fingerprint)
   @fingerprints = proof_only(@fingerprints + [fingerprint])
   if fingerprint is some(given) { @checksum = @checksum.plus(given) }
 
+  if weight == 0 { return }
+
   at = place(@fences, item)
   if at < @fences.size and @fences[at] == item {
-    @fence_counts[at] += 1
+    @fence_counts[at] += weight
     return
   }
 
   edit stretch = @stretches[at]
-  stretch.count += 1
+  stretch.count += weight
   if edit stretch.summary is some(summary) {
-    summary.add(item, 1)
-    if @rng.below(stretch.count) == 0 { stretch.sample = item }
+    summary.add(item, weight)
+    if @rng.below(stretch.count) < weight { stretch.sample = item }
   }
 }
 
@@ -258,6 +275,8 @@ fn append_shifted<T: Owned + Copy>(
 }
 
 // The claims above are written in terms of these definitions, which are never compiled.
+
+pub spec fn Pass.is_empty(self) -> Bool { @count == 0 and @weight == 0 }
 
 // The items that are in memory.
 pub spec fn Pass.stored(self) -> [T] {

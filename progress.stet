@@ -2,7 +2,8 @@
 
 import ./marks { Mark, are_in_sequence, count_below, count_through, gap }
 
-// The answer is greater than `low` and less than `high`. At most `candidates` items are.
+// The answer is greater than `low` and less than `high`. The items that are weigh at most
+// `candidates`.
 pub data Bracket<T: Owned> { low: T, high: T, candidates: Size }
 
 pub type Progress<T: Owned> = settled(T) | open(Bracket<T>)

@@ -13,9 +13,10 @@ pub module
 // claims, since every importer would then have to prove the guards for its own type of item.
 
 import ./checksum { Checksum, checksums_compare, differ_in_one }
-import ./pass { Pass, choose_pivots, one_more }
+import ./pass { Pass, choose_pivots, count_up }
 import ./progress { locate, pinned_rank_advances, pins, stored_bounds }
 import ./ranks
+import ./weights { copies_of }
 
 // One of :smallest(n), :largest(n), :low_median, :high_median and :quantile(part, whole).
 pub type Rank = ranks.Rank
@@ -23,7 +24,7 @@ pub type Rank = ranks.Rank
 // A rank is either :settled(item) or :open(bracket).
 pub type Progress<T: Owned> = progress.Progress<T>
 
-// The answer is strictly between `low` and `high`, as at most `candidates` items are.
+// The answer is strictly between `low` and `high`, where the items weigh at most `candidates`.
 pub type Bracket<T: Owned> = progress.Bracket<T>
 
 // Any whole number that changes if its item is misread, such as the item or a hash of its row.
@@ -31,6 +32,9 @@ pub type Fingerprint = checksum.Fingerprint
 
 // The least memory limit is this many items for each rank.
 pub const min_memory_per_rank = 32
+
+// The weights that are given in one pass may total this much.
+pub const max_given_weight = 10_000_000_000_000_000
 
 // Summaries get the memory that's left after this. When a pass ends, a rank has two bounds and a
 // pivot, both old and new, and three fences each in that pass and the next.
@@ -45,6 +49,9 @@ pub data Shortfall { memory_limit: Int, needed: Int }
 // An item is or contains a NaN. It has no place in the order, so it would make other ranks wrong.
 pub data Unordered {}
 
+// A weight is below 0, or would take the weights given in this pass past `max_given_weight`.
+pub type WeightError = negative_weight | too_much_weight
+
 // Why a pass was thrown away.
 pub type Rejection =
   | too_few_items(MissingRank)
@@ -52,7 +59,7 @@ pub type Rejection =
   | items_changed  // The count is right, but the items or fingerprints contradict earlier passes.
 
 pub data CountMismatch { expected: Size, found: Size }
-pub data MissingRank { rank: Rank, count: Size }
+pub data MissingRank { rank: Rank, count: Size }  // `count` is the pass's total weight.
 
 SetupError is Shown {
   fn text(self) -> Text {
@@ -65,6 +72,15 @@ SetupError is Shown {
 
 Unordered is Shown {
   fn text(self) -> Text { "a NaN has no rank" }
+}
+
+WeightError is Shown {
+  fn text(self) -> Text {
+    match self {
+      :negative_weight => "a weight can't be negative"
+      :too_much_weight => "the weights given in one pass can't total more than 10^16"
+    }
+  }
 }
 
 Rejection is Shown {
@@ -89,10 +105,14 @@ pub type Finder<T: Ordered + Owned + Copy> {
   pub readonly passes: Size = 0,
   // How many items the stream has. It's none until a pass has been accepted.
   pub readonly count: Size? = none,
+  // What they weigh in all. It's none until then too.
+  pub readonly total_weight: Size? = none,
   // What's known about each rank. It's empty until a pass has been accepted.
   pub readonly progress: List<Progress<T>> = [],
 }
   claim every rank in @ranks { rank.is_valid() }
+  claim (@total_weight is none) == (@count is none)
+  claim @pass.given_weight <= max_given_weight
   claim @progress.size == if @count is none { 0 } else { @ranks.size }
   claim @memory_limit >= min_memory_per_rank * max(@ranks.size, 1)
   claim every known in @progress { @pass.watches(known) }
@@ -102,12 +122,23 @@ pub type Finder<T: Ordered + Owned + Copy> {
   // Even a full pass leaves room for the bounds and pivots, and for the copies that a call makes.
   claim @pass.allowance() + 9 * max(@ranks.size, 1) <= @memory_limit
 
-// The items of the pass that's under way.
+// The items of the pass that's under way, each written out as many times as it weighs.
 pub spec fn Finder.fed(self) -> [T] { @pass.items }
+
+// How many items that pass has had, whatever they weigh.
+pub spec fn Finder.fed_count(self) -> Int { @pass.count }
+
+// The total of the weights that were given in that pass.
+pub spec fn Finder.given_weight(self) -> Int { @pass.given_weight }
+
+// Whether that pass has had nothing yet.
+pub spec fn Finder.is_between_passes(self) -> Bool {
+  @fed().size == 0 and @fed_count() == 0 and @given_weight() == 0
+}
 
 // The fingerprint of each item of the pass that's under way, or none where it had none.
 pub spec fn Finder.fed_fingerprints(self) -> [Fingerprint?] {
-  claim result.size == @fed().size
+  claim result.size == @fed_count()
 
   @pass.fingerprints
 }
@@ -143,7 +174,7 @@ pub fn Finder.new(ranks: [Rank], memory_limit: Int) -> Finder<T> fails SetupErro
     result.ranks == ranks
       and result.memory_limit == memory_limit
       and result.count is none
-      and result.fed().size == 0
+      and result.is_between_passes()
   }
 
   if ranks.first_where(rank => not rank.is_valid()) is some(rank) { fail :invalid_rank(rank) }
@@ -172,9 +203,10 @@ pub fn Finder.held(self) -> Int {
 // A replay is rejected unless it has each fingerprint as often as the first accepted pass did.
 pub fn Finder.add(edit self, item: T, fingerprint: Fingerprint? = none) fails Unordered {
   claim terminates
-  claim never panics except [one_more]
+  claim never panics except [count_up]
   claim fails == (item != item)
   claim if succeeds { identical(@fed(), (old self).fed() + [item]) }
+  claim @given_weight() == (old self).given_weight()
   claim if succeeds {
     identical(@fed_fingerprints(), (old self).fed_fingerprints() + [fingerprint])
   }
@@ -182,7 +214,41 @@ pub fn Finder.add(edit self, item: T, fingerprint: Fingerprint? = none) fails Un
   claim identical(self, if fails { old self } else { Finder { ..old self, pass: @pass } })
 
   if item != item { fail Unordered {} }
-  @pass.add(item, fingerprint)
+  @pass.add(item, none, fingerprint)
+
+  // There was room for a new sample beside the one that it replaced.
+  prove @stored().size + 1 <= @memory_limit
+}
+
+// Feeds in an item that stands for `weight` copies of itself. Its fingerprint counts once, and
+// should cover the weight.
+// It's apart from `add` so that a program without weights has no more failures to handle.
+pub fn Finder.add_weighted(edit self, item: T, weight: Int, fingerprint: Fingerprint? = none)
+    fails Unordered | WeightError {
+  claim terminates
+  claim never panics except [count_up]
+  claim if item != item {
+    fails Unordered
+  } else if weight < 0 {
+    fails :negative_weight
+  } else if (old self).given_weight() + weight > 10_000_000_000_000_000 {
+    fails :too_much_weight
+  } else {
+    succeeds
+  }
+
+  claim if succeeds {
+    identical(@fed(), (old self).fed() + copies_of(item, weight))
+      and identical(@fed_fingerprints(), (old self).fed_fingerprints() + [fingerprint])
+      and @given_weight() == (old self).given_weight() + weight
+  }
+
+  claim identical(self, if fails { old self } else { Finder { ..old self, pass: @pass } })
+
+  if item != item { fail Unordered {} }
+  if weight < 0 { fail WeightError.negative_weight }
+  if weight > max_given_weight - @pass.given_weight { fail WeightError.too_much_weight }
+  @pass.add(item, Size(weight), fingerprint)
 
   // There was room for a new sample beside the one that it replaced.
   prove @stored().size + 1 <= @memory_limit
@@ -192,31 +258,36 @@ pub fn Finder.add(edit self, item: T, fingerprint: Fingerprint? = none) fails Un
 // and the earlier ones still count.
 pub fn Finder.end_pass(edit self) -> Outcome<T> fails Rejection {
   claim terminates
-  claim never panics except [one_more]
+  claim never panics except [count_up]
   spec items = (old self).fed()
+  spec fed_count = (old self).fed_count()
   spec fingerprints = (old self).fed_fingerprints()
   spec earlier_fingerprints = (old self).accepted_fingerprints()
-  claim @fed().size == 0 and @ranks == old @ranks and @memory_limit == old @memory_limit
+  claim @is_between_passes() and @ranks == old @ranks and @memory_limit == old @memory_limit
   claim if fails { identical(self, Finder { ..old self, pass: @pass }) }
 
-  // A first pass only has to be long enough. A replay has to agree with what's known.
+  // A first pass only has to weigh enough. A replay has to agree with what's known.
   claim match old @count {
-    none => succeeds == every rank in @ranks { rank.position(old @pass.count) is not none }
-    some(expected) => if items.size != expected {
+    none => succeeds == every rank in @ranks { rank.position(old @pass.weight) is not none }
+    some(expected) => if fed_count != expected {
       fails :wrong_count(_)
     } else if is_permutation(fingerprints, earlier_fingerprints) {
       succeeds or not are_true(old @progress, @ranks, items)
     }
   }
 
-  claim if old @count == items.size and differ_in_one(earlier_fingerprints, fingerprints) {
+  claim if old @count == fed_count and differ_in_one(earlier_fingerprints, fingerprints) {
     fails :items_changed
   }
 
   claim if succeeds { identical(@accepted_fingerprints(), fingerprints) }
 
   claim if succeeds {
-    @count is some(accepted) and accepted == items.size and are_true(@progress, @ranks, items)
+    @count is some(accepted)
+      and accepted == fed_count
+      and @total_weight is some(total)
+      and total == items.size
+      and are_true(@progress, @ranks, items)
   }
 
   claim if succeeds { @passes == old @passes + 1 }
@@ -238,6 +309,7 @@ pub fn Finder.end_pass(edit self) -> Outcome<T> fails Rejection {
   prove @stored().size + (3 + 2) * @ranks.size <= @memory_limit
   var ended = replace(edit @pass, @new_pass())
   count = ended.count
+  weight = ended.weight
   if @count is some(expected) and count != expected {
     fail :wrong_count(CountMismatch { expected, found: count })
   }
@@ -256,8 +328,9 @@ pub fn Finder.end_pass(edit self) -> Outcome<T> fails Rejection {
 
   // Every stretch of the next pass can have the least summary, and a sample.
   prove summary_memory(@ranks, @memory_limit) >= 5 * (@pivots.size + 2 * @progress.size + 1)
-  @passes = one_more(@passes)
+  @passes = count_up(@passes, 1)
   @count = count
+  @total_weight = weight
   @checksum = ended_checksum
   @fingerprints = proof_only(fingerprints)
   @pass = Pass.next(@progress, @pivots, summary_memory(@ranks, @memory_limit), u64(@passes))
@@ -272,7 +345,7 @@ pub fn Finder.end_pass(edit self) -> Outcome<T> fails Rejection {
 pub fn Finder.restart_pass(edit self) {
   claim terminates
   claim never panics
-  claim identical(self, Finder { ..old self, pass: @pass }) and @fed().size == 0
+  claim identical(self, Finder { ..old self, pass: @pass }) and @is_between_passes()
 
   // There's room for the new pass's fences beside the old pass.
   prove @stored().size + 3 * @ranks.size <= @memory_limit
@@ -280,7 +353,7 @@ pub fn Finder.restart_pass(edit self) {
 }
 
 fn Finder.new_pass(self) -> Pass<T> {
-  claim result.stored().size <= 3 * @ranks.size
+  claim result.is_empty() and result.stored().size <= 3 * @ranks.size
 
   memory = summary_memory(@ranks, @memory_limit)
   if @count is none { return Pass.first(memory) }
@@ -300,7 +373,7 @@ fn advance<T: Ordered + Owned + Copy>(
   }
 
   claim if earlier.is_empty() {
-    succeeds == every rank in ranks { rank.position(old ended.count) is not none }
+    succeeds == every rank in ranks { rank.position(old ended.weight) is not none }
   }
 
   claim if succeeds { are_true(result, ranks, old ended.items) }
@@ -308,7 +381,7 @@ fn advance<T: Ordered + Owned + Copy>(
     every i, before in earlier { result[i].follows(before) }
   }
 
-  count = ended.count
+  count = ended.weight  // Ranks are taken among the copies.
   spec items = ended.items
   spec is_first = ended.summarizes_all()
   marks = ended.into_marks()

@@ -1,0 +1,195 @@
+// Checks searches whose items come with weights.
+import random
+import ./helpers { Order, arranged }
+import ./reread { Finder, MissingRank, Outcome, Rank, Unordered }
+
+data Row<T: Owned> { item: T, weight: Int? }
+
+fn weighing(pairs: [(Int, Int)]) -> List<Row<Int>> {
+  pairs.map(((item, weight)) => Row { item, weight })
+}
+
+// Each number from 0 to `count - 1`, with itself as its weight.
+fn amounts(count: Size) -> List<Row<Int>> {
+  List.filled_by(count, row => Row { item: row * 7919 % count, weight: row * 7919 % count })
+}
+
+fn read_rows<T: Ordered + Owned + Copy>(edit finder: Finder<T>, rows: [Row<T>]) -> Outcome<T> {
+  for row in rows {
+    match row.weight {
+      some(weight) => finder.add_weighted(row.item, weight)
+      none => finder.add(row.item)
+    }
+
+    expect finder.held() <= finder.memory_limit
+  }
+
+  finder.end_pass()
+}
+
+fn read_until_done(edit finder: Finder<Int>, rows: [Row<Int>]) -> List<Int> {
+  loop {
+    if read_rows(edit finder, rows) is :done(answers) { return answers }
+  }
+}
+
+fn weight_where<T: Owned>(rows: [Row<T>], is_counted: fn(T) -> Bool) -> Int {
+  rows.sum(row => if is_counted(row.item) { row.weight else 1 } else { 0 })
+}
+
+// The slow model: the item at `position` if the rows were written out and sorted.
+fn copy_at<T: Ordered + Owned + Copy>(rows: [Row<T>], position: Int) -> T {
+  var passed = 0
+  for row in rows.sorted_by(row => row.item) {
+    passed += row.weight else 1
+    if position < passed { return row.item }
+  }
+
+  panic("the rows don't weigh that much")
+}
+
+// Finds the copies at `positions` in the least memory, and checks every pass against the model.
+// Each pass reverses the order of the one before.
+fn check_search<T: Ordered + Owned + Copy>(take rows: List<Row<T>>, positions: [Int]) {
+  expected = positions.map(at => copy_at(rows, at))
+  total = weight_where(rows, _ => true)
+  var finder = Finder<T>.new(positions.map(at => Rank.smallest(at + 1)), 32 * positions.size)
+  var reported = List.filled(positions.size, total)
+  loop {
+    outcome = read_rows(edit finder, rows)
+    expect finder.count == rows.size and finder.total_weight == total
+    if outcome is :done(answers) {
+      expect answers == expected
+      return
+    }
+
+    for i, known in finder.progress {
+      match known {
+        :settled(item) => expect item == expected[i]
+        :open(b) => {
+          expect b.low < expected[i] < b.high
+          expect weight_where(rows, item => b.low < item < b.high) <= b.candidates < reported[i]
+          expect [b.low, b.high].all(bound => weight_where(rows, item => item == bound) > 0)
+          reported[i] = b.candidates
+        }
+      }
+    }
+
+    rows.reverse()
+  }
+}
+
+// Up to half of the rows have no weight or weigh 0, and the rest are as uneven as the seed says.
+fn check_drawn_rows<T: Ordered + Owned + Copy>(seed: u16, size: u8, item_for: fn(Int) -> T) {
+  var rng = random.new(u64(seed))
+  (spread, bits, kinds) = (1 + rng.below(1000), 1 + rng.below(44), 4 + rng.below(20))
+  var rows = List.filled_by(3 * Int(size), _ => {
+    weight: Int? = match rng.below(kinds) {
+      0 => none
+      1 => 0
+      else => 1 + rng.below(1 << rng.below(bits))
+    }
+
+    Row { item: item_for(rng.below(spread)), weight }
+  })
+
+  rows.push(Row { item: item_for(0), weight: none })
+
+  // The last copy of one item and the first of the next are where a slip by one would show.
+  pivot = rows[rng.below(rows.size)].item
+  (edge, total) = (weight_where(rows, item => item <= pivot), weight_where(rows, _ => true))
+  positions = [edge - 1, edge, rng.below(total)].filter(at => 0 <= at < total)
+  check_search(rows, positions)
+  check_search(rows, positions[..1])
+}
+
+test "every pass agrees with a full sort of the copies" (seed: u16, size: u8) {
+  check_drawn_rows(seed, size, n => n)
+}
+
+test "any ordered type of item can have a weight" (seed: u16, size: u8) {
+  check_drawn_rows(seed, size / 2, n => "{n}")
+  check_drawn_rows(seed, size / 2, n => (if n % 2 == 0 { 0.0 } else { -0.0 }, n / 3))
+}
+
+test "weights of 1 give the same bounds as no weights" {
+  items = arranged(each(Order.all), 2000)
+  var finder = Finder<Int>.new([:low_median], 32), plain = copy finder
+  loop {
+    outcome = read_rows(edit finder, items.map(item => Row { item, weight: 1 }))
+    expect outcome == read_rows(edit plain, items.map(item => Row { item, weight: none }))
+    if outcome is :done(_) { break }
+  }
+}
+
+test "every kind of rank is taken among the copies" {
+  ranks: List<Rank> = [:low_median, :high_median, :smallest(3), :largest(3), :quantile(9, 10)]
+  var finder = Finder<Int>.new(ranks, 1000)
+  finder.add(30)
+  expect finder.total_weight is none
+  rows = weighing([(10, 2), (20, 0), (40, 2), (10, 1)])
+  expect read_rows(edit finder, rows) == :done([10, 30, 10, 30, 40])
+  expect finder.count == 5 and finder.total_weight == 6
+}
+
+test "an item of weight 0 is never an answer, and too few items goes by the weight" {
+  var finder = Finder<Int>.new([:smallest(1), :largest(1)], 1000)
+  expect read_rows(edit finder, weighing([(1, 0), (9, 0)])) fails :too_few_items(MissingRank {
+    rank: :smallest(1),
+    count: 0,
+  })
+
+  expect finder.count is none and finder.total_weight is none
+  rows = weighing([(1, 0), (5, 2), (7, 2), (9, 0)])
+  expect read_rows(edit finder, rows) == :done([5, 7])
+  expect finder.count == 4 and finder.total_weight == 4
+
+  var fifth = Finder<Int>.new([:smallest(5)], 1000)
+  expect read_rows(edit fifth, rows) fails :too_few_items(MissingRank {
+    rank: :smallest(5),
+    count: 4,
+  })
+
+  expect read_rows(edit fifth, weighing([(8, 5)])) == :done([8])
+}
+
+test "the median by money of a million amounts takes a few passes" {
+  set_time_limit(120s)
+  var finder = Finder<Int>.new([:low_median], each(1000, 32))
+  expect read_until_done(edit finder, amounts(1_000_000)) == [707_106]
+  expect finder.count == 1_000_000 and finder.total_weight == 499_999_500_000
+  expect finder.memory_limit == 32 or finder.passes <= 4
+}
+
+test "a NaN and a negative weight are refused, and leave no trace" {
+  var finder = Finder<F64>.new([:low_median], 1000)
+  finder.add_weighted(0.5, 1, fingerprint: 1)
+  weight = each(0, 1, -1, Int.max_value())
+  expect finder.add_weighted(0.0 / 0.0, weight, fingerprint: 2) fails Unordered {}
+  expect finder.add_weighted(9.5, each(-1, Int.min_value()), fingerprint: 3) fails :negative_weight
+  finder.add_weighted(1.5, 1, fingerprint: 4)
+  finder.add_weighted(2.5, 3, fingerprint: 5)
+  expect finder.end_pass() == :done([2.5])
+  expect finder.count == 3 and finder.total_weight == 5
+
+  for (item, again, fingerprint) in [(2.5, 3, 5), (1.5, 1, 4), (0.5, 1, 1)] {
+    finder.add_weighted(item, again, fingerprint)
+  }
+
+  expect finder.end_pass() == :done([2.5])
+}
+
+test "the weights given in each pass may total 10^16, besides the items that have none" {
+  var finder = Finder<Int>.new([:low_median, :high_median, :largest(1)], 1000)
+  for is_plain_first in [false, true] {
+    if is_plain_first { finder.add(3) }
+    finder.add_weighted(1, 5_000_000_000_000_000)
+    finder.add_weighted(2, 5_000_000_000_000_000)
+    expect finder.add_weighted(4, 1) fails :too_much_weight
+    expect finder.add_weighted(4, 9_223_372_036_854_775_807) fails :too_much_weight
+    finder.add_weighted(4, 0)
+    if not is_plain_first { finder.add(3) }
+    expect finder.end_pass() == :done([2, 2, 3])
+    expect finder.count == 4 and finder.total_weight == 10_000_000_000_000_001
+  }
+}
