@@ -56,7 +56,7 @@ pub type WeightError = negative_weight | too_much_weight
 pub type Rejection =
   | too_few_items(MissingRank)
   | wrong_count(CountMismatch)
-  | items_changed  // The count is right, but the items or fingerprints contradict earlier passes.
+  | items_changed  // The count is right, but the items, weights or fingerprints aren't.
 
 pub data CountMismatch { expected: Size, found: Size }
 pub data MissingRank { rank: Rank, count: Size }  // `count` is the pass's total weight.
@@ -271,6 +271,8 @@ pub fn Finder.end_pass(edit self) -> Outcome<T> fails Rejection {
     none => succeeds == every rank in @ranks { rank.position(old @pass.weight) is not none }
     some(expected) => if fed_count != expected {
       fails :wrong_count(_)
+    } else if old @total_weight != items.size {
+      fails :items_changed
     } else if is_permutation(fingerprints, earlier_fingerprints) {
       succeeds or not are_true(old @progress, @ranks, items)
     }
@@ -313,6 +315,8 @@ pub fn Finder.end_pass(edit self) -> Outcome<T> fails Rejection {
   if @count is some(expected) and count != expected {
     fail :wrong_count(CountMismatch { expected, found: count })
   }
+
+  if @total_weight is some(expected) and weight != expected { fail :items_changed }
 
   ended_checksum = ended.checksum
   proof checksums_compare(@checksum, earlier_fingerprints, ended_checksum, fingerprints)

@@ -1,7 +1,7 @@
 // Checks searches whose items come with weights.
 import random
 import ./helpers { Order, arranged }
-import ./reread { Finder, MissingRank, Outcome, Rank, Unordered }
+import ./reread { CountMismatch, Finder, MissingRank, Outcome, Rank, Unordered }
 
 data Row<T: Owned> { item: T, weight: Int? }
 
@@ -191,5 +191,89 @@ test "the weights given in each pass may total 10^16, besides the items that hav
     if not is_plain_first { finder.add(3) }
     expect finder.end_pass() == :done([2, 2, 3])
     expect finder.count == 4 and finder.total_weight == 10_000_000_000_000_001
+  }
+}
+
+test "a replay with one other weight or count is rejected, and nothing is lost" {
+  rows = amounts(10_000)
+  var finder = Finder<Int>.new([:low_median], 1000)
+  :read_again(known) = read_rows(edit finder, rows) else panic("it took one pass")
+  misread = rows.map(row => if row.item == 17 { Row { item: 17, weight: 18 } } else { row })
+  expect read_rows(edit finder, misread) fails :items_changed
+  dropped = each(0, 17)  // Only one of these changes the total weight too.
+  expect read_rows(edit finder, rows.filter(row => row.item != dropped)) fails :wrong_count(
+    CountMismatch { expected: 10_000, found: 9999 }
+  )
+  expect finder.progress == known and finder.passes == 1
+
+  finder.add_weighted(5, 100)
+  finder.restart_pass()
+  expect read_until_done(edit finder, rows.reversed()) == [7071]
+  expect finder.total_weight == 49_995_000
+}
+
+test "one changed weight is rejected after every pass, even the last" (at: u8, other: u8?) {
+  rows = amounts(256)
+  var misread = copy rows, finder = Finder<Int>.new([:low_median], 32), undisturbed = copy finder
+  misread[at].weight = other.map(weight => Int(weight))
+  is_changed = (misread[at].weight else 1) != rows[at].weight
+  loop {
+    outcome = read_rows(edit finder, rows)
+    expect outcome == read_rows(edit undisturbed, rows)
+    if is_changed { expect read_rows(edit finder, misread) fails :items_changed }
+    expect finder.progress == undisturbed.progress and finder.total_weight == 32_640
+    if outcome is :done(_) { break }
+  }
+}
+
+test "a replay that's too light for its rank has changed" {
+  var finder = Finder<Int>.new([:smallest(5)], 32)
+  expect read_rows(edit finder, weighing([(8, 5)])) == :done([8])
+  expect read_rows(edit finder, weighing([(8, each(0, 4))])) fails :items_changed
+}
+
+test "the weight of a rejected or restarted pass doesn't count toward the next one's limit" {
+  var finder = Finder<Int>.new([:low_median], 32)
+  rows = weighing([(7, 10_000_000_000_000_000)])
+  finder.add_weighted(1, 10_000_000_000_000_000)
+  finder.restart_pass()
+  expect read_rows(edit finder, rows) == :done([7])
+  expect read_rows(edit finder, rows + weighing([(8, 0)])) fails :wrong_count(_)
+  expect read_rows(edit finder, rows) == :done([7])
+}
+
+// Each triple is an item, its weight and its fingerprint.
+fn read_checked(edit finder: Finder<Int>, triples: [(Int, Int, Int)]) -> Outcome<Int> {
+  for (item, weight, fingerprint) in triples { finder.add_weighted(item, weight, fingerprint) }
+  finder.end_pass()
+}
+
+test "a fingerprint counts once, whatever its item weighs" {
+  var finder = Finder<Int>.new([:low_median], 1000)
+  expect read_checked(edit finder, [(1, 0, 10), (5, 3, 11), (9, 1, 12)]) == :done([5])
+  expect read_checked(edit finder, [(1, 0, 13), (5, 3, 11), (9, 1, 12)]) fails :items_changed
+  finder.add(9, fingerprint: 12)
+  expect read_checked(edit finder, [(5, 3, 11), (1, 0, 10)]) == :done([5])
+
+  // Weights that cancel pass unless they contradict the answer, but another total never does.
+  expect read_checked(edit finder, [(1, 1, 10), (5, 2, 11), (9, 1, 12)]) == :done([5])
+  expect read_checked(edit finder, [(1, 3, 10), (5, 0, 11), (9, 1, 12)]) fails :items_changed
+  expect read_checked(edit finder, [(1, 0, 10), (5, 4, 11), (9, 1, 12)]) fails :items_changed
+}
+
+test "an item whose weight has moved to another is no longer an answer or a bound" (
+  moves: List<(u8, u8)>,
+) {
+  var weights = List.filled(256, 3), finder = Finder<Int>.new([:low_median], 32)
+  for (from, to) in moves {
+    // Most of the moves are near the median, where the bounds and pivots are.
+    moved = replace(edit weights[112 + Int(from) % 32], 0)
+    weights[to] += moved
+    rows = arranged(:converging, 256).map(item => Row { item, weight: weights[item] })
+    _ = read_rows(edit finder, rows) catch :items_changed { continue }
+    match finder.progress[0] {
+      :settled(item) => expect item == copy_at(rows, 383)
+      :open(b) => expect weights[b.low] > 0 and weights[b.high] > 0
+    }
   }
 }
