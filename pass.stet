@@ -28,16 +28,18 @@ pub type Pass<T: Ordered + Owned + Copy> {
   fence_counts: List<Size>,
   stretches: List<Stretch<T>>,
   rng: random.Rng,
-  pub readonly count: Size = 0,  // How many items were fed, whatever they weigh.
   pub readonly weight: Size = 0,
-  pub readonly given_weight: Size = 0,  // The same, without the items that were given no weight.
+  // These two are only for the items that were given a weight, so the rest add to just one total.
+  pub readonly given_weight: Size = 0,
+  given_count: Size = 0,
   pub readonly checksum: Checksum = Checksum.new(),
   // Each item, as many times as it weighs.
   pub readonly items: ProofOnly<List<T>> = proof_only([]),
   pub readonly fingerprints: ProofOnly<List<Fingerprint?>> = proof_only([]),
 }
-  claim @weight == @items.size and @given_weight <= @weight <= @given_weight + @count
-  claim @count == @fingerprints.size and @checksum.is_of(@fingerprints)
+  claim @weight == @items.size and @given_weight <= @weight
+  claim @fingerprints.size == @weight - @given_weight + @given_count
+  claim @checksum.is_of(@fingerprints)
   claim @fence_counts.size == @fences.size and @stretches.size == @fences.size + 1
   claim ascends(@fences)
   claim every at, fence in @fences { @fence_counts[at] == @items.count(item => item == fence) }
@@ -128,6 +130,13 @@ pub fn Pass.summarizes_all(self) -> Bool {
   @fences.is_empty() and @stretches.first()?.summary is not none
 }
 
+// Returns how many items were fed, whatever they weigh.
+pub fn Pass.count(self) -> Size {
+  claim result == @fingerprints.size
+
+  count_up(@weight - @given_weight, @given_count)
+}
+
 // Returns how many items are in memory.
 pub fn Pass.held(self) -> Int {
   claim result == @stored().size and result <= @allowance()
@@ -139,7 +148,8 @@ pub fn Pass.held(self) -> Int {
 
 // This is the package's only panic. Counting that far takes years, even at a billion a second.
 pub fn count_up(count: Size, more: Size) -> Size {
-  Size.of(count + more) else panic("can't count past 2^56")
+  if count > Size.largest() - more { panic("can't count past 2^56") }
+  count + more
 }
 
 // The claims about panics let `count_up` off, so this says how far it's sure to count.
@@ -158,9 +168,12 @@ pub fn Pass.add(edit self, item: T, given_weight: Size? = none, fingerprint: Fin
   claim @summarizes_all() == (old self).summarizes_all()
 
   weight = given_weight else 1
-  @count = count_up(@count, 1)
   @weight = count_up(@weight, weight)
-  @given_weight += given_weight else 0
+  if given_weight is not none {
+    @given_weight += weight
+    @given_count = count_up(@given_count, 1)
+  }
+
   @items = proof_only(@items + copies_of(item, weight))
 
   proof checksum_grows(@checksum, @fingerprints, fingerprint)
@@ -276,7 +289,7 @@ fn append_shifted<T: Owned + Copy>(
 
 // The claims above are written in terms of these definitions, which are never compiled.
 
-pub spec fn Pass.is_empty(self) -> Bool { @count == 0 and @weight == 0 }
+pub spec fn Pass.is_empty(self) -> Bool { @fingerprints.size == 0 and @weight == 0 }
 
 // The items that are in memory.
 pub spec fn Pass.stored(self) -> [T] {

@@ -5,7 +5,7 @@ fn between(low: Int, high: Int) -> Progress<Int> { :open(Bracket { low, high, ca
 
 fn marks_after(take pass: Pass<Int>, items: [Int]) -> List<Mark<Int>> {
   for item in items { pass.add(item) }
-  expect pass.count == items.size
+  expect pass.count() == items.size
   pass.into_marks()
 }
 

@@ -126,7 +126,7 @@ pub type Finder<T: Ordered + Owned + Copy> {
 pub spec fn Finder.fed(self) -> [T] { @pass.items }
 
 // How many items that pass has had, whatever they weigh.
-pub spec fn Finder.fed_count(self) -> Int { @pass.count }
+pub spec fn Finder.fed_count(self) -> Int { @pass.fingerprints.size }
 
 // The total of the weights that were given in that pass.
 pub spec fn Finder.given_weight(self) -> Int { @pass.given_weight }
@@ -310,7 +310,7 @@ pub fn Finder.end_pass(edit self) -> Outcome<T> fails Rejection {
   // `ended` is gone, its items are only moved, into samples and marks.
   prove @stored().size + (3 + 2) * @ranks.size <= @memory_limit
   var ended = replace(edit @pass, @new_pass())
-  count = ended.count
+  count = ended.count()
   weight = ended.weight
   if @count is some(expected) and count != expected {
     fail :wrong_count(CountMismatch { expected, found: count })

@@ -115,7 +115,9 @@ fn needed_marks<T: Owned>(marks: [Mark<T>], max_gap: Gap) -> List<Int> {
   claim are_ascending_indexes(result, marks.size) and has_both_ends(result, marks.size)
   claim max_gap < Size.largest() or result.size == 2
 
-  var needed: List<Int> = [0], previous = 0
+  var needed = List<Int>(), previous = 0
+  needed.reserve(marks.size)
+  needed.push(0)
   for at in 1..marks.size - 1 {
     if gap(marks[previous], marks[at + 1]) > max_gap {
       needed.push(at)
