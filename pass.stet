@@ -159,7 +159,13 @@ pub proof fn counts_far_enough(count: Size, more: Size) {
   }
 }
 
-pub fn Pass.add(edit self, item: T, given_weight: Size? = none, fingerprint: Fingerprint? = none) {
+// It's inline so that an item without a weight pays nothing for the items that have one.
+pub inline fn Pass.add(
+  edit self,
+  item: T,
+  given_weight: Size? = none,
+  fingerprint: Fingerprint? = none,
+) {
   claim identical(@items, old @items + copies_of(item, given_weight else 1))
   claim @given_weight == old @given_weight + (given_weight else 0)
   claim @allowance() == (old self).allowance()
