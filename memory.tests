@@ -15,11 +15,22 @@ fn spread_ranks(count: Size) -> List<Rank> {
   List.filled_by(count, i => Rank.quantile(i + 1, count + 1))
 }
 
+// When weights start late, a full batch has to make room for them. Some of them are 0.
+pub type Weights = unweighted | all_weighted | late_weights
+
+fn add_row<T: Ordered + Owned + Copy>(edit finder: Finder<T>, item: T, row: Int, weights: Weights) {
+  if weights is :unweighted or (weights is :late_weights and row < finder.memory_limit / 2) {
+    finder.add(item)
+  } else {
+    finder.add_weighted(item, if row % 50 == 49 { 0 } else { 1_000_000 + row })
+  }
+}
+
 // The one `item` is reused, so the caller holds exactly one item throughout.
-fn feed(edit finder: Finder<Heavy>, edit item: Heavy, numbers: [Int]) {
+fn feed(edit finder: Finder<Heavy>, edit item: Heavy, numbers: [Int], weights: Weights) {
   for n in numbers {
     item[0] = n
-    finder.add(item)
+    add_row(edit finder, item, n, weights)
   }
 }
 
@@ -33,10 +44,11 @@ fn weighed_items(finder: Finder<Heavy>) -> Int {
 
 test "held() counts every item that a finder really holds" {
   numbers = arranged(each(Order.all), 200)
+  weights = each(Weights.all)
   var finder = Finder<Heavy>.new(spread_ranks(2) + [:smallest(1)], 96), item = heavy_item()
   loop {
     for n in numbers {
-      feed(edit finder, edit item, [n])
+      feed(edit finder, edit item, [n], weights)
       expect finder.held() == weighed_items(finder)
     }
 
@@ -69,21 +81,21 @@ test "fingerprints take nothing from the heap, however long the stream" {
 
 // Searches streams of many lengths, so that some passes end with every summary full. Before each
 // pass that's accepted, one is restarted, and one is rejected for its count.
-pub fn search_heavy_items(rank_count: Size, memory_limit: Int) {
+pub fn search_heavy_items(rank_count: Size, memory_limit: Int, weights: Weights) {
   var item = heavy_item()
   for count in 40..300 by 5 {
     for order in Order.all {
       numbers = arranged(order, count)
       var finder = Finder<Heavy>.new(spread_ranks(rank_count), memory_limit)
       loop {
-        feed(edit finder, edit item, numbers)
+        feed(edit finder, edit item, numbers, weights)
         finder.restart_pass()
         if finder.passes > 0 {
-          feed(edit finder, edit item, numbers[1..])
+          feed(edit finder, edit item, numbers[1..], weights)
           expect finder.end_pass() fails :wrong_count(_)
         }
 
-        feed(edit finder, edit item, numbers)
+        feed(edit finder, edit item, numbers, weights)
         if finder.end_pass() is :done(_) { break }
       }
     }
@@ -96,6 +108,7 @@ pub fn search_heavy_items(rank_count: Size, memory_limit: Int) {
 fn search_flat_items<T: Ordered + Owned + Copy>(
   rank_count: Size,
   memory_limit: Int,
+  weights: Weights,
   item_for: fn(Int) -> T,
 ) {
   for step in -20 * rank_count..30 {
@@ -103,24 +116,27 @@ fn search_flat_items<T: Ordered + Owned + Copy>(
     for different in [count, count / 3, 3] {
       var finder = Finder<T>.new(spread_ranks(rank_count), memory_limit)
       loop {
-        for i in 0..count { finder.add(item_for(i * 7919 % different)) }
+        for i in 0..count {
+          add_row(edit finder, item_for(i * 7919 % different), i, weights)
+        }
+
         if finder.end_pass() is :done(_) { break }
       }
     }
   }
 }
 
-pub fn search_int_arrays<words>(rank_count: Size, memory_limit: Int) {
-  search_flat_items(rank_count, memory_limit, n => [n; words])
+pub fn search_int_arrays<words>(rank_count: Size, memory_limit: Int, weights: Weights) {
+  search_flat_items(rank_count, memory_limit, weights, n => [n; words])
 }
 
-pub fn search_f32s(rank_count: Size, memory_limit: Int) {
-  search_flat_items(rank_count, memory_limit, n => F32(n))
+pub fn search_f32s(rank_count: Size, memory_limit: Int, weights: Weights) {
+  search_flat_items(rank_count, memory_limit, weights, n => F32(n))
 }
 
 // An item of bytes can have any width, and so gets every amount of padding where it's stored.
-pub fn search_byte_arrays<width>(rank_count: Size, memory_limit: Int) {
-  search_flat_items(rank_count, memory_limit, n => {
+pub fn search_byte_arrays<width>(rank_count: Size, memory_limit: Int, weights: Weights) {
+  search_flat_items(rank_count, memory_limit, weights, n => {
     var item = [u8(0); width]
     for at in 0..min(width, 8) { item[at] = u8.wrap(n >> (8 * at)) }
     item
@@ -128,12 +144,12 @@ pub fn search_byte_arrays<width>(rank_count: Size, memory_limit: Int) {
 }
 
 // Searches streams so long that the ranks' brackets fill the memory again in the second pass.
-pub fn search_long_streams(rank_count: Size, memory_limit: Int) {
+pub fn search_long_streams(rank_count: Size, memory_limit: Int, weights: Weights) {
   for step in 1..40 {
     count = memory_limit * memory_limit * step / 150
     var finder = Finder<u16>.new(spread_ranks(rank_count), memory_limit)
     loop {
-      for i in 0..count { finder.add(u16(i * 7919 % count)) }
+      for i in 0..count { add_row(edit finder, u16(i * 7919 % count), i, weights) }
       if finder.end_pass() is :done(_) { break }
     }
   }

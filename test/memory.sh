@@ -14,44 +14,54 @@ peak_bytes() {
 }
 
 check_items() {
-  bytes=$(peak_bytes "search_heavy_items($1, $2)")
+  bytes=$(peak_bytes "search_heavy_items($1, $2, :$weights)")
   items=$((bytes / 65536 - 1))  # That's heavy_bytes, and one item is the caller's.
-  echo "$1 ranks, limit $2: at most $items items"
+  echo "$weights, $1 ranks, limit $2: at most $items items"
   test "$items" -le "$2"
   test "$items" -gt $(($2 / 2))  # Otherwise the search was too easy to show anything.
 }
 
-check_items 0 32
-check_items 0 72
-check_items 1 32
-check_items 1 100
-check_items 2 64
-check_items 5 160
-
 # README.md's figure, for the search $1, whose items are $2 bytes wide.
 check_bytes() {
-  bytes=$(peak_bytes "$1($3, $4)")
-  each=$((68 + 4 * $2))
-  echo "$1, $3 ranks, limit $4: at most $((bytes / $4)) bytes of the $each for each item"
+  bytes=$(peak_bytes "$1($3, $4, :$weights)")
+  each=$((fixed_bytes + 4 * $2))
+  echo "$weights, $1, $3 ranks, limit $4: at most $((bytes / $4)) bytes of the $each for each item"
   test "$bytes" -le $(($4 * each))
   test "$bytes" -gt $(($4 * each / 2))
 }
 
-# These limits are just past a list's doubling.
-check_bytes "search_int_arrays<1>" 8 1 32
-check_bytes "search_int_arrays<1>" 8 1 4114
-check_bytes "search_int_arrays<1>" 8 8 2150
-check_bytes "search_int_arrays<16>" 128 1 1042
-check_bytes "search_int_arrays<16>" 128 8 2150
-check_bytes search_f32s 4 1 4114
+# Runs every search with the weights $1, for which README.md allows $2 bytes an item and four times
+# its size.
+check_all() {
+  weights=$1 fixed_bytes=$2
 
-# The figure is for any type. Padding matters most to a narrow item, and a finder's own lists to a
-# small limit. The limit of 142 is one that the 256 items of a single byte can fill.
-for width in 1 2 3 4 5 6 7 8 9 10 11 12 17; do
-  check_bytes "search_byte_arrays<$width>" "$width" 1 32
-  check_bytes "search_byte_arrays<$width>" "$width" 1 142
-  check_bytes "search_byte_arrays<$width>" "$width" 3 170
-done
+  check_items 0 32
+  check_items 0 72
+  check_items 1 32
+  check_items 1 100
+  check_items 2 64
+  check_items 5 160
 
-check_bytes search_long_streams 2 2 300
-check_bytes search_long_streams 2 3 300
+  # These limits are just past a list's doubling.
+  check_bytes "search_int_arrays<1>" 8 1 32
+  check_bytes "search_int_arrays<1>" 8 1 4114
+  check_bytes "search_int_arrays<1>" 8 8 2150
+  check_bytes "search_int_arrays<16>" 128 1 1042
+  check_bytes "search_int_arrays<16>" 128 8 2150
+  check_bytes search_f32s 4 1 4114
+
+  # The figure is for any type. Padding matters most to a narrow item, and a finder's own lists to
+  # a small limit. The limit of 142 is one that the 256 items of a single byte can fill.
+  for width in 1 2 3 4 5 6 7 8 9 10 11 12 17; do
+    check_bytes "search_byte_arrays<$width>" "$width" 1 32
+    check_bytes "search_byte_arrays<$width>" "$width" 1 142
+    check_bytes "search_byte_arrays<$width>" "$width" 3 170
+  done
+
+  check_bytes search_long_streams 2 2 300
+  check_bytes search_long_streams 2 3 300
+}
+
+check_all unweighted 68
+check_all all_weighted 76
+check_all late_weights 76
