@@ -1,9 +1,11 @@
 // Prints the exact median and 99th percentile of a file that has a whole number on each line.
+// A second number on a line is that item's weight.
 // Usage: demo FILE MEMORY_LIMIT
 import io
-import reread { Finder, Outcome, Progress, Rank }
+import reread { Finder, Fingerprint, Progress, Rank, WeightError }
 
 const ranks: List<Rank> = [:low_median, :high_median, :quantile(99, 100)]
+const blanks = ascii_set(" \t")
 
 data NotANumber { line_number: Int }
 
@@ -11,20 +13,45 @@ NotANumber is Shown {
   fn text(self) -> Text { "line {@line_number} isn't a whole number" }
 }
 
-fn read_pass(edit finder: Finder<Int>, path: Path) -> Outcome<Int> {
-  var line_number = 0
-  io.open(path).each_line(line => {
-    line_number += 1
-    number = line.trim().to_int() else fail NotANumber { line_number }
-    finder.add(number, fingerprint: number)
-  })
+data RefusedWeight { line_number: Int, reason: WeightError }
 
-  finder.end_pass()
+RefusedWeight is Shown {
+  fn text(self) -> Text { "the weight on line {@line_number} is refused: {@reason}" }
 }
 
-fn describe(progress: Progress<Int>) -> Text {
+// Returns the item and the weight of a trimmed line that has both.
+fn parse_weighted(line: [u8]) -> (Int, Int)? {
+  end = try line.find_in(blanks)
+  (try line[..end].to_int(), try line[line.skip(end, blanks)..].to_int())
+}
+
+// Each number has half of the bits, so no two rows share a fingerprint.
+fn fingerprint_of(item: Int, weight: Int) -> Fingerprint {
+  (i128(weight) << 64) | i128(u64.wrap(item))
+}
+
+// Feeds in the whole file, and returns whether any line had a weight.
+fn feed_file(edit finder: Finder<Int>, path: Path) -> Bool {
+  var line_number = 0, has_weights = false
+  io.open(path).each_line(line => {
+    line_number += 1
+    text = line.trim()
+    if text.to_int() is some(item) { return finder.add(item, fingerprint_of(item, 1)) }
+
+    (item, weight) = parse_weighted(text) else fail NotANumber { line_number }
+    has_weights = true
+    finder.add_weighted(item, weight, fingerprint_of(item, weight)) catch WeightError(reason) {
+      fail RefusedWeight { line_number, reason }
+    }
+  })
+
+  has_weights
+}
+
+fn describe(progress: Progress<Int>, has_weights: Bool) -> Text {
   match progress {
     :settled(item) => "{item}"
+    :open(b) if has_weights => "between {b.low} and {b.high}, weighing at most {b.candidates}"
     :open(b) => "between {b.low} and {b.high}, among at most {b.candidates} items"
   }
 }
@@ -33,14 +60,17 @@ fn main() -> u8 {
   [path, limit] = Env.args() else return usage()
   var finder = Finder<Int>.new(ranks, memory_limit: limit.to_int() else return usage())
   loop {
-    outcome = read_pass(edit finder, "{path}") catch e {
+    (has_weights, outcome) = (feed_file(edit finder, "{path}"), finder.end_pass()) catch e {
       // After a good pass, a bad line or a rejected pass means that the file isn't what it was.
       if finder.passes > 0 and e is not io.Error(_) { Log.line("the items changed between passes") }
       fail e
     }
 
     Console.print("After pass {finder.passes}:")
-    for i, progress in finder.progress { Console.print("  {ranks[i]} is {describe(progress)}") }
+    for i, progress in finder.progress {
+      Console.print("  {ranks[i]} is {describe(progress, has_weights)}")
+    }
+
     if outcome is :done(_) { return 0 }
   }
 }

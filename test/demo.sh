@@ -51,3 +51,57 @@ check_change_is_reported 's/^17$/9017/' 'contradict the earlier passes'
 check_change_is_reported 's/^17$/18/; s/^9017$/9016/' 'contradict the earlier passes'
 check_change_is_reported '/^17$/d' 'this pass had 9999 items'
 check_change_is_reported '3s/.*/ten/' "line 3 isn't a whole number"
+
+# A file without weights has its candidates counted as items.
+grep -q 'low_median is between [0-9]* and [0-9]*, among at most [0-9]* items$' tmp/unchanged.out
+
+answers() { tail -n 3 tmp/demo.out | sed 's/.* is //' | tr '\n' ' '; }
+
+for rows in '10 3\n20\n30 4\n40 1\n' ' 10\t3\r\n20 \n30 \t +4\n40  1'; do
+  printf "$rows" > tmp/rows.txt
+  tmp/demo tmp/rows.txt 1000 > tmp/demo.out
+  test "$(grep After tmp/demo.out)" = 'After pass 1:'
+  test "$(answers)" = '30 30 40 '
+done
+
+# With $1 as its third line, the demo has to fail with the message $2, and print nothing.
+check_line_is_refused() {
+  printf "10 3\n20\n$1\n40 1\n" > tmp/bad.txt
+  if tmp/demo tmp/bad.txt 1000 > tmp/demo.out 2> tmp/demo.err; then exit 1; fi
+  test ! -s tmp/demo.out
+  grep -qF "$2" tmp/demo.err
+  if grep -q changed tmp/demo.err; then exit 1; fi
+}
+
+check_line_is_refused '30 -4' "line 3 is refused: a weight can't be negative"
+check_line_is_refused '-30 -9223372036854775808' "line 3 is refused: a weight can't be negative"
+check_line_is_refused '30 9999999999999998' "line 3 is refused: the weights given in one pass can't"
+for line in '30 4 5' '30 4.5' 'ten 4' '30,4' '30\r4' '30 99999999999999999999' ''; do
+  check_line_is_refused "$line" "line 3 isn't a whole number"
+done
+
+# Prints each number under $1, with itself as its weight.
+amounts() {
+  awk -v count="$1" 'BEGIN { for (row = 0; row < count; row++) print n = row * 7919 % count, n }'
+}
+
+amounts 10000 > tmp/original.txt
+run_on_changing_file ''
+test "$status" -eq 0
+test "$(answers)" = '7071 7071 9949 '
+grep -q 'low_median is between [0-9]* and [0-9]*, weighing at most [0-9]*$' tmp/demo.out
+if grep -q among tmp/demo.out; then exit 1; fi
+cp tmp/demo.out tmp/unchanged.out
+
+check_change_is_reported 's/^17 17$/17 18/; s/^18 18$/18 17/' 'contradict the earlier passes'
+check_change_is_reported 's/^17 17$/17 18/' 'contradict the earlier passes'
+check_change_is_reported 's/^0 0$/1 0/' 'contradict the earlier passes'
+check_change_is_reported '3s/ / -/' 'line 3 is refused'
+
+run_on_changing_file 's/^1 1$/1/'
+test "$status" -eq 0
+diff tmp/unchanged.out tmp/demo.out
+
+amounts 1000000 > tmp/amounts.txt
+timeout 10 tmp/demo tmp/amounts.txt 1000 > tmp/demo.out
+grep -q 'low_median is 707106$' tmp/demo.out
