@@ -19,17 +19,42 @@ if grep 'pub fn.*require' calls.txt; then exit 1; fi
 
 cat > src/main.stet <<'END'
 import fnv
-import me/reread { Finder, Fingerprint, Rank }
+import me/reread { Finder, Fingerprint, Rank, Unordered, WeightError }
 
 data Invoice { cents: Int, payee: Text }
 Invoice is Ordered
 
+// A program that gives no weights has only a NaN to handle.
+fn add_all<T: Ordered + Owned + Copy>(edit finder: Finder<T>, items: [T]) fails Unordered {
+  for item in items { finder.add(item) }
+}
+
 fn median<T: Ordered + Owned + Copy>(items: [T]) -> T {
   var finder = Finder<T>.new([:low_median], memory_limit: 32)
   loop {
-    for item in items { finder.add(item) }
+    add_all(edit finder, items)
     if finder.end_pass() is :done(answers) { return answers[0] }
   }
+}
+
+fn weighted_median<T: Ordered + Owned + Copy>(numbers: [Int], item_for: fn(Int) -> T) -> T {
+  var finder = Finder<T>.new([:low_median], memory_limit: 32)
+  loop {
+    for n in numbers { finder.add_weighted(item_for(n), weight: n, fingerprint: n) }
+    if finder.end_pass() is :done(answers) { return answers[0] }
+  }
+}
+
+fn refusal(item: F64, weight: Int) -> Text {
+  var finder = Finder<F64>.new([:low_median], memory_limit: 32)
+  finder.add_weighted(item, weight) catch e {
+    return match e {
+      Unordered(_) => "NaN"
+      WeightError(reason) => reason.name
+    }
+  }
+
+  "taken"
 }
 
 // Whether a replay that starts with `misread` is rejected, though that can't move the answer.
@@ -56,6 +81,12 @@ fn main() {
   Console.print("{median(numbers.map(n => (n / 100, F64(n % 100) / 2.0)))}")
   Console.print("{median(numbers.map(n => Invoice { cents: n / 10, payee: "no. {n % 10}" }))}")
 
+  Console.print(weighted_median<Text>(numbers, n => "row {n.zero_pad(3)}"))
+  Console.print("{weighted_median(numbers, n => (n / 100, F64(n % 100) / 2.0))}")
+  for (item, weight) in [(0.0 / 0.0, -1), (1.0, -1), (1.0, Int.max_value()), (1.0, 0)] {
+    Console.print(refusal(item, weight))
+  }
+
   // A fingerprint can be a negative Int, or a u64.
   Console.print("{is_caught(numbers, -1, n => n)}")
   Console.print("{is_caught(numbers.map(n => "{n}"), "1", row => fnv.hash_64(row))}")
@@ -73,6 +104,12 @@ row 499
 124.75
 (4, 49.5)
 Invoice { cents: 49, payee: "no. 9" }
+row 707
+(7, 3.5)
+NaN
+negative_weight
+too_much_weight
+taken
 true
 true
 true
