@@ -41,11 +41,19 @@ fn weighing_one<T: Owned>(take items: List<T>) -> List<Weighted<T>> {
 
 // Returns the mean weight of the items, as if none weighed more than `most`.
 pub fn Batch.mean_weight(self, most: Int) -> Int {
-  require most >= 1 and @size() >= 1
+  require most >= 1
   claim 1 <= result <= most
 
   :weighted(entries) = self else return 1
-  entries.sum(entry => min(entry.weight, most)) / entries.size
+  if entries.is_empty() { return 1 }
+  var total: i128 = 0
+  for at, entry in entries {
+    invariant at <= total <= at * most
+
+    total += min(entry.weight, most)
+  }
+
+  Int(total / entries.size)
 }
 
 // Returns the items in ascending order, and their weights unless they all weigh 1.
@@ -54,16 +62,36 @@ pub fn Batch.into_sorted<T: Ordered + Owned>(take self) -> (List<T>, List<Weight
   claim is_permutation(paired(result.0, result.1), (old self).entries())
 
   match take self {
-    :plain(items) => (items.sorted(), [])
+    :plain(items) => {
+      spec unsorted = items
+      sorted = items.sorted()
+      proof reordered_items(sorted, unsorted)
+      (sorted, [])
+    }
     :weighted(entries) => sort_and_split(entries)
   }
 }
 
 fn sort_and_split<T: Ordered + Owned>(take entries: List<Weighted<T>>) -> (List<T>, List<Weight>) {
+  claim result.0.sorted((a, b) => a < b)
+  claim is_permutation(paired(result.0, result.1), old entries)
+
   entries.sort_with((a, b) => a.item < b.item)  // `sort_by` could copy each item, as its key.
+  spec in_order = entries
   weights = entries.map(entry => entry.weight)
   var items = List<T>()
   items.reserve(entries.size)
   for entry in take entries { items.push(entry.item) }
+  prove identical(paired(items, weights), in_order)
   (items, weights)
+}
+
+proof fn reordered_items<T: Owned>(items: [T], others: [T]) {
+  require is_permutation(items, others)
+  claim is_permutation(paired(items, []), paired(others, []))
+
+  prove identical(paired(items, []), items.map(item => Weighted { item, weight: 1 }))
+  prove identical(paired(others, []), others.map(item => Weighted { item, weight: 1 }))
+
+  permutation_map(items, others, item => Weighted { item, weight: 1 })
 }

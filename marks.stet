@@ -3,7 +3,7 @@
 //
 // Positions and counts here are among the copies that weighted items stand for.
 
-import ./weights { Weight, copies_of, paired, written_out }
+import ./weights { Weight, copies_of, paired, prefix_weighs_less, written_out }
 
 // In a full sort, `copies` items that equal `item` are side by side, and the first of them has an
 // index from `earliest` to `latest`. If the two differ, the stream may have more copies than that.
@@ -101,6 +101,7 @@ pub fn merge<T: Ordered + Owned>(
       at == entries.size or every mark in merged { mark.item <= entries[at].item }
     }
 
+    prove added + entries[at].weight <= all.size by { prefix_weighs_less(entries, at) }
     while marks.last() is some(next) and next.item <= item {
       invariant merged.size + marks.size <= start_size + at
       invariant if did_span { will_span(merged, marks, count, added) }

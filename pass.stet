@@ -20,7 +20,15 @@ import ./progress { Progress, is_exact, pins }
 import ./summary { Summary }
 import ./weights { copies_of }
 
-type Stretch<T: Ordered + Owned + Copy> { count: Size = 0, summary: Summary<T>?, sample: T? = none }
+// A closed stretch only adds up its weight. An open one has a summary, and a sample.
+type Stretch<T: Ordered + Owned + Copy> = closed(Size) | open(Summary<T>, T?)
+
+fn Stretch.weight(self) -> Size {
+  match self {
+    :closed(weight) => weight
+    :open(summary, _) => summary.weight
+  }
+}
 
 // stretches[i] is just below fences[i], and the last stretch is above them all.
 pub type Pass<T: Ordered + Owned + Copy> {
@@ -44,7 +52,6 @@ pub type Pass<T: Ordered + Owned + Copy> {
   claim ascends(@fences)
   claim every at, fence in @fences { @fence_counts[at] == @items.count(item => item == fence) }
   claim every at, stretch in @stretches { stretch.has_seen(in_stretch(@items, @fences, at)) }
-  claim every stretch in @stretches { stretch.sample is none or stretch.summary is not none }
   claim @allowance() <= Int.max_value()  // So held() can't overflow.
 
 // Starts a pass that summarizes everything, in a `memory` of that many items.
@@ -102,13 +109,13 @@ fn Pass.fenced(take fences: List<T>, is_open: [Bool], memory: Int, seed: u64) ->
   require memory <= Int.max_value() - fences.size
   claim result.is_empty() and result.allowance() <= max(memory, 0) + old fences.size
   claim identical(result.fences, old fences) and result.stored().size == old fences.size
-  claim every at, stretch in result.stretches { (stretch.summary is not none) == is_open[at] }
+  claim every at, stretch in result.stretches { (stretch is :open(_, _)) == is_open[at] }
 
   open_count = is_open.count(open => open)
 
   // One item of each share is for the sample.
-  stretches = is_open.map(open => Stretch<T> {
-    summary: if open { Summary.new(memory / open_count - 1) } else { none },
+  stretches = is_open.map(open => {
+    if open { Stretch<T>.open(Summary.new(memory / open_count - 1), none) } else { :closed(0) }
   })
 
   proof if open_count > 0 { equal_shares(stretches, is_open, memory / open_count) }
@@ -127,7 +134,7 @@ fn place<T: Ordered>(fences: [T], item: T) -> Int {
 
 // Whether every item goes into one summary, as in a first pass.
 pub fn Pass.summarizes_all(self) -> Bool {
-  @fences.is_empty() and @stretches.first()?.summary is not none
+  @fences.is_empty() and @stretches.first() is some(:open(_, _))
 }
 
 // Returns how many items were fed, whatever they weigh.
@@ -139,11 +146,17 @@ pub fn Pass.count(self) -> Size {
 
 // Returns how many items are in memory.
 pub fn Pass.held(self) -> Int {
+  claim never panics
   claim result == @stored().size and result <= @allowance()
 
-  @fences.size + @stretches.sum(stretch => {
-    (stretch.summary?.held() else 0) + Int(stretch.sample is not none)
-  })
+  @fences.size + @stretches.sum(stretch => stretch.held())
+}
+
+fn Stretch.held(self) -> Size {
+  claim never panics
+  claim result == @stored().size and result <= @allowance()
+
+  if self is :open(summary, sample) { summary.held() + Int(sample is not none) } else { 0 }
 }
 
 // This is the package's only panic. Counting that far takes years, even at a billion a second.
@@ -180,6 +193,7 @@ pub inline fn Pass.add(
     @given_count = count_up(@given_count, 1)
   }
 
+  proof copies_land_together(@items, @fences, item, weight)
   @items = proof_only(@items + copies_of(item, weight))
 
   proof checksum_grows(@checksum, @fingerprints, fingerprint)
@@ -194,11 +208,12 @@ pub inline fn Pass.add(
     return
   }
 
-  edit stretch = @stretches[at]
-  stretch.count += weight
-  if edit stretch.summary is some(summary) {
-    summary.add(item, weight)
-    if @rng.below(stretch.count) < weight { stretch.sample = item }
+  match edit @stretches[at] {
+    :closed(total) => total += weight
+    :open(summary, sample) => {
+      summary.add(item, weight)
+      if @rng.below(summary.weight) < weight { sample = item }
+    }
   }
 }
 
@@ -213,7 +228,7 @@ pub fn Pass.take_samples(edit self) -> List<T> {
     invariant @stretches.sum(one => one.stored().size) + samples.size
       == (old @stretches).sum(one => one.stored().size)
 
-    if stretch.sample.take() is some(item) { samples.push(item) }
+    if edit stretch is :open(_, sample) and sample.take() is some(item) { samples.push(item) }
   }
 
   samples
@@ -232,6 +247,7 @@ pub fn choose_pivots<T: Ordered + Owned + Copy>(known: [Progress<T>], samples: [
 
 // Returns the marks of the whole stream in ascending order, with an exact one for each fence.
 pub fn Pass.into_marks(take self) -> List<Mark<T>> {
+  claim never panics
   claim every mark in result { mark.is_true_of(old @items) }
   claim are_in_sequence(result, old @items.size) and result.size <= (old self).stored().size
   claim pins_all(result, old self, old @items.size)
@@ -254,7 +270,8 @@ pub fn Pass.into_marks(take self) -> List<Mark<T>> {
 
     spec before_stretch = marks
     proof stretch_counts(whole.items, whole.fences, at)
-    if take stretch.summary is some(summary) {
+    stretch_weight = stretch.weight()
+    if take stretch is :open(summary, _) {
       more = summary.into_marks()
 
       // A list that grows by doubling could take room for twice the marks. And making room any
@@ -264,7 +281,7 @@ pub fn Pass.into_marks(take self) -> List<Mark<T>> {
     }
 
     proof pins_stretch(before_stretch, marks, whole, at)
-    below += stretch.count
+    below += stretch_weight
     if fences_left.pop() is some(item) {
       spec before_fence = marks
       marks.push(Mark { item, earliest: below, latest: below, copies: fence_counts[at] })
@@ -308,8 +325,8 @@ pub spec fn Pass.stored(self) -> [T] {
 }
 
 spec fn Stretch.stored(self) -> [T] {
-  (if @summary is some(summary) { summary.stored() } else { [] })
-    + if @sample is some(item) { [item] } else { [] }
+  :open(summary, sample) = self else return []
+  summary.stored() + if sample is some(item) { [item] } else { [] }
 }
 
 // The most items that the pass can ever hold.
@@ -324,7 +341,7 @@ pub spec fn Pass.watches(self, known: Progress<T>) -> Bool {
     :open(bracket) => {
       @fences.has(bracket.low) and @fences.has(bracket.high) and every at in 1..@fences.size {
         if bracket.low <= @fences[at - 1] and @fences[at] <= bracket.high {
-          @stretches[at].summary is not none
+          @stretches[at] is :open(_, _)
         }
       }
     }

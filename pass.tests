@@ -16,9 +16,7 @@ test "only the fences and what's inside a bracket are marked" {
   expect marks.all(mark => mark.earliest == mark.item and mark.latest == mark.item)
 }
 
-fn summary_count(pass: Pass<Int>) -> Int {
-  pass.stretches.count(stretch => stretch.summary is not none)
-}
+fn summary_count(pass: Pass<Int>) -> Int { pass.stretches.count(stretch => stretch is :open(_, _)) }
 
 test "ranks with the same bracket share a summary, and a settled rank needs none" {
   expect summary_count(Pass.next([between(1, 9), between(1, 9), :settled(20)], [], 15, 1)) == 1

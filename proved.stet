@@ -3,6 +3,7 @@
 import ./checksum { Fingerprint, differ_in_one }
 import ./marks { count_below, count_through }
 import ./reread { Finder, Outcome, Progress, Rank, are_true }
+import ./weights { copies_of }
 
 // Every Text is within this limit. But a proof's own lists can hold longer ones, unless told.
 pub type AnyText = Text where it.size <= Size.max_items()
@@ -14,34 +15,62 @@ pub type Number = F64 where not it.is_nan()
 pub data Invoice { cents: Int, payee: Text }
 Invoice is Ordered
 
+// What one call feeds in. Each item has a weight or none, and a fingerprint or none.
+pub data Row<T: Owned> { item: T, weight: Size?, fingerprint: Fingerprint? }
+
+// Each item, written out as many times as it weighs.
+pub spec fn copies_in<T: Owned>(rows: [Row<T>]) -> [T] {
+  claim result.size == rows.sum(row => row.weight else 1)
+
+  last = rows.last() else return []
+  copies_in(rows[..rows.size - 1]) + copies_of(last.item, last.weight else 1)
+}
+
+pub spec fn fingerprints_in<T: Owned>(rows: [Row<T>]) -> [Fingerprint?] {
+  rows.map(row => row.fingerprint)
+}
+
+pub spec fn are_within_limit<T: Owned>(rows: [Row<T>]) -> Bool {
+  rows.sum(row => row.weight else 0) <= 10_000_000_000_000_000
+}
+
+// The index of `rank` in a full sort of `items`, if they have it.
+pub spec fn index_in<T: Exact>(items: [T], rank: Rank) -> Size? {
+  if Size.of(items.size) is some(count) { rank.position(count) } else { none }
+}
+
+// An insertion sort. std's `sorted` is only for lists that fit in memory, and the copies may not.
+pub spec fn full_sort<T: Exact + Ordered>(items: [T]) -> [T] {
+  claim is_permutation(result, items) and result.size == items.size
+  claim result.sorted((a, b) => a < b)
+
+  last = items.last() else return []
+  others = full_sort(items[..items.size - 1])
+  at = others.find_where(item => last < item) else others.size
+  others[..at] + [last] + others[at..]
+}
+
 // Generic code is only proved for the types that it's used with, so this uses every call with each.
 pub fn use_each_type(
   ranks: [Rank],
   memory_limit: Int,
-  ints: [Int],
-  texts: [AnyText],
-  numbers: [Number],
-  invoices: [Invoice],
-  fingerprints: [Fingerprint?],
+  ints: [Row<Int>],
+  texts: [Row<AnyText>],
+  numbers: [Row<Number>],
+  invoices: [Row<Invoice>],
 ) {
-  use_every_call(ranks, memory_limit, ints, fingerprints)
-  use_every_call(ranks, memory_limit, texts, fingerprints)
-  use_every_call(ranks, memory_limit, numbers, fingerprints)
-  use_every_call(ranks, memory_limit, invoices, fingerprints)
+  use_every_call(ranks, memory_limit, ints)
+  use_every_call(ranks, memory_limit, texts)
+  use_every_call(ranks, memory_limit, numbers)
+  use_every_call(ranks, memory_limit, invoices)
 }
 
-fn use_every_call<T: Ordered + Owned + Copy>(
-  ranks: [Rank],
-  memory_limit: Int,
-  items: [T],
-  fingerprints: [Fingerprint?],
-) {
-  if fingerprints.size != items.size { return }
+fn use_every_call<T: Ordered + Owned + Copy>(ranks: [Rank], memory_limit: Int, rows: [Row<T>]) {
   var finder = Finder<T>.new(ranks, memory_limit)
   _ = finder.held()
   if finder.progress.first() is some(known) { ask_progress(known, known) }
-  read_twice(edit finder, items, fingerprints, items, fingerprints)
-  _ = search(ranks, memory_limit, items, fingerprints)
+  read_twice(edit finder, rows, rows)
+  _ = search(ranks, memory_limit, rows)
 }
 
 // Exporting a type exports its methods, so an importer can make these calls too, with any values.
@@ -60,34 +89,35 @@ pub fn ask_progress<T: Ordered + Owned>(now: Progress<T>, earlier: Progress<T>) 
   _ = now.follows(earlier)
 }
 
-// The README's loop. Given ranks that exist and the least memory or more, it always ends, and with
-// the answers of a full sort. Here and below, each item has a fingerprint or none.
+// The README's loop. Given ranks that exist, weights that are allowed and the least memory or more,
+// it always ends, and with the answers of a full sort.
 pub fn search<T: Ordered + Owned + Copy>(
   ranks: [Rank],
   memory_limit: Int,
-  items: [T],
-  fingerprints: [Fingerprint?],
+  rows: [Row<T>],
 ) -> List<T> {
-  require fingerprints.size == items.size
+  spec items = copies_in(rows)
   claim terminates
   claim succeeds
     == (memory_limit >= 32 * max(ranks.size, 1)
-      and every rank in ranks { rank.is_valid() and rank.position(items.size) is not none })
+      and are_within_limit(rows)
+      and every rank in ranks { rank.is_valid() and index_in(items, rank) is not none })
   claim if succeeds {
     result.size == ranks.size and every i, rank in ranks {
-      rank.position(items.size) is some(at) and result[i] == items.sorted()[at]
+      index_in(items, rank) is some(at) and result[i] == full_sort(items)[at]
     }
   }
 
   var finder = Finder<T>.new(ranks, memory_limit)
-  if read_all(edit finder, items, fingerprints) is :done(answers) { return answers }
+  if read_all(edit finder, rows) is :done(answers) { return answers }
   loop {
-    invariant finder.ranks == ranks and finder.count == items.size
+    invariant finder.ranks == ranks and finder.count == rows.size
+    invariant finder.total_weight == items.size and are_within_limit(rows)
     invariant are_true(finder.progress, ranks, items)
-    invariant identical(finder.accepted_fingerprints(), fingerprints)
+    invariant identical(finder.accepted_fingerprints(), fingerprints_in(rows))
     decreases work_left(finder.progress)
 
-    if read_all(edit finder, items, fingerprints) is :done(answers) { return answers }
+    if read_all(edit finder, rows) is :done(answers) { return answers }
   }
 }
 
@@ -98,22 +128,19 @@ spec fn work_left<T: Owned>(known: [Progress<T>]) -> Int {
 }
 
 // Whatever the earlier passes were fed, one that's accepted agrees with a full sort of its items.
-pub fn read_all<T: Ordered + Owned + Copy>(
-  edit finder: Finder<T>,
-  items: [T],
-  fingerprints: [Fingerprint?],
-) -> Outcome<T> {
-  require fingerprints.size == items.size
-  spec in_order = items.sorted()
+pub fn read_all<T: Ordered + Owned + Copy>(edit finder: Finder<T>, rows: [Row<T>]) -> Outcome<T> {
+  spec items = copies_in(rows)
+  spec fingerprints = fingerprints_in(rows)
+  spec in_order = full_sort(items)
   claim if succeeds and result is :done(answers) {
     answers.size == finder.ranks.size and every i, rank in finder.ranks {
-      rank.position(items.size) is some(at) and answers[i] == in_order[at]
+      index_in(items, rank) is some(at) and answers[i] == in_order[at]
     }
   }
 
   claim if succeeds and result is :read_again(known) {
     known.size == finder.ranks.size and every i, rank in finder.ranks {
-      rank.position(items.size) is some(at) and match known[i] {
+      index_in(items, rank) is some(at) and match known[i] {
         :settled(answer) => answer == in_order[at]
         :open(b) => b.low < in_order[at] < b.high
           and items.count(item => b.low < item < b.high) <= b.candidates
@@ -135,22 +162,31 @@ pub fn read_all<T: Ordered + Owned + Copy>(
   }
 
   // One changed fingerprint is always caught, and nothing is lost by a pass that's rejected.
-  claim if old finder.count == items.size
+  claim if old finder.count == rows.size
+      and are_within_limit(rows)
       and differ_in_one((old finder).accepted_fingerprints(), fingerprints) {
+    fails :items_changed
+  }
+
+  claim if old finder.count == rows.size
+      and are_within_limit(rows)
+      and old finder.total_weight != items.size {
     fails :items_changed
   }
 
   claim if fails {
     identical(finder.progress, old finder.progress)
       and finder.count == old finder.count
+      and finder.total_weight == old finder.total_weight
       and finder.passes == old finder.passes
       and identical(finder.accepted_fingerprints(), (old finder).accepted_fingerprints())
   }
 
   // The rest carry what's known from one pass to the next.
   claim finder.ranks == old finder.ranks
-  claim if old finder.count is none {
-    succeeds == every rank in finder.ranks { rank.position(items.size) is not none }
+  claim are_within_limit(rows) or fails :too_much_weight
+  claim if old finder.count is none and are_within_limit(rows) {
+    succeeds == every rank in finder.ranks { index_in(items, rank) is not none }
   }
 
   claim if succeeds and result is :read_again(_) { finder.progress.any(one => one is :open(_)) }
@@ -160,50 +196,85 @@ pub fn read_all<T: Ordered + Owned + Copy>(
 
   claim if succeeds {
     finder.count is some(count)
-      and count == items.size
+      and count == rows.size
+      and finder.total_weight == items.size
       and are_true(finder.progress, finder.ranks, items)
       and identical(finder.accepted_fingerprints(), fingerprints)
   }
 
   claim if old finder.count is some(count)
-      and count == items.size
+      and count == rows.size
+      and are_within_limit(rows)
+      and old finder.total_weight == items.size
       and are_true(old finder.progress, old finder.ranks, items)
       and is_permutation(fingerprints, (old finder).accepted_fingerprints()) {
     succeeds
   }
 
   finder.restart_pass()
-  for at, item in items {
-    invariant identical(finder.fed(), items[..at])
-    invariant identical(finder.fed_fingerprints(), fingerprints[..at])
+  for at, row in rows {
+    invariant identical(finder.fed(), copies_in(rows[..at]))
+    invariant identical(finder.fed_fingerprints(), fingerprints_in(rows[..at]))
+    invariant finder.given_weight() == rows[..at].sum(done => done.weight else 0)
 
-    finder.add(item, fingerprints[at])
+    match row.weight {
+      some(weight) => finder.add_weighted(row.item, weight, row.fingerprint)
+      none => finder.add(row.item, row.fingerprint)
+    }
   }
 
   proof counts_place_a_bound(items)
   finder.end_pass()
 }
 
-// The same items and fingerprints in any order are never rejected, so rereading them always makes
-// progress.
+// Reads a replay, if the pass before it is accepted.
 pub fn read_twice<T: Ordered + Owned + Copy>(
   edit finder: Finder<T>,
-  items: [T],
-  fingerprints: [Fingerprint?],
-  replay: [T],
-  replay_fingerprints: [Fingerprint?],
+  rows: [Row<T>],
+  replay: [Row<T>],
 ) {
-  require fingerprints.size == items.size and replay_fingerprints.size == replay.size
-  claim if is_permutation(replay, items) and is_permutation(replay_fingerprints, fingerprints) {
+  // The same rows in any order are never rejected, so rereading them always makes progress.
+  claim if is_permutation(replay, rows) { succeeds }
+
+  // It doesn't matter which copies or fingerprints come together, or how a weight of 1 is given.
+  claim if is_permutation(copies_in(replay), copies_in(rows))
+      and is_permutation(fingerprints_in(replay), fingerprints_in(rows))
+      and are_within_limit(replay) {
     succeeds
   }
 
-  _ = read_all(edit finder, items, fingerprints) catch _ { return }
-  _ = read_all(edit finder, replay, replay_fingerprints)
+  proof reordered_rows(replay, rows)
+  _ = read_all(edit finder, rows) catch _ { return }
+  _ = read_all(edit finder, replay)
+}
+
+proof fn reordered_rows<T: Owned>(rows: [Row<T>], others: [Row<T>]) {
+  claim if is_permutation(rows, others) {
+    is_permutation(copies_in(rows), copies_in(others))
+      and is_permutation(fingerprints_in(rows), fingerprints_in(others))
+      and are_within_limit(rows) == are_within_limit(others)
+  }
+
+  if is_permutation(rows, others) {
+    permutation_map(rows, others, row => row.fingerprint)
+    prove every item in copies_in(rows) + copies_in(others) {
+      copies_in(rows).count_of(item) == copies_in(others).count_of(item)
+    } by {
+      copies_add_up(rows, item)
+      copies_add_up(others, item)
+    }
+  }
+}
+
+proof fn copies_add_up<T: Owned>(rows: [Row<T>], item: T) {
+  claim copies_in(rows).count_of(item)
+    == rows.sum(row => if identical(row.item, item) { row.weight else 1 } else { 0 })
+
+  if rows.size > 0 { copies_add_up(rows[..rows.size - 1], item) }
 }
 
 proof fn counts_place_a_bound<T: Ordered + Copy>(items: [T]) {
-  spec in_order = items.sorted()
+  spec in_order = full_sort(items)
   claim every bound: T {
     every at in 0..items.size {
       (in_order[at] < bound) == (at < count_below(items, bound))

@@ -371,6 +371,7 @@ fn advance<T: Ordered + Owned + Copy>(
   take ended: Pass<T>,
 ) -> List<Progress<T>> fails Rejection {
   require earlier.size == ranks.size or (earlier.is_empty() and ended.summarizes_all())
+  claim never panics
   claim if are_true(earlier, ranks, old ended.items)
       and every known in earlier { (old ended).watches(known) } {
     succeeds

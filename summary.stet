@@ -6,7 +6,7 @@
 
 import ./batch { Batch }
 import ./marks { Mark, describes, gap, merge, reordered, spans }
-import ./weights { Weight, copies_of, paired, written_out }
+import ./weights { Weight, copies_of, paired, reordered_copies, written_out }
 
 // Half of this holds the least and the greatest item.
 pub type Capacity = Int where it >= 4
@@ -17,6 +17,7 @@ type Gap = Int where 0 <= it <= 2 * Size.largest()
 
 pub type Summary<T: Ordered + Owned + Copy> {
   pub readonly capacity: Capacity,
+  pub readonly weight: Size = 0,  // That of every item that has been added.
   marks: List<Mark<T>> = [],
   max_gap: Gap = 0,  // The most weight that may lie between two neighboring marks.
   batch: Batch<T> = :plain([]),
@@ -24,6 +25,7 @@ pub type Summary<T: Ordered + Owned + Copy> {
 }
   claim describes(@marks, @marked) and spans(@marks, @marked.size)
   claim @marks.size + @batch.size() <= @capacity
+  claim @weight == @marked.size + written_out(@batch.entries()).size
 
 // Every item that has been added, in that order, and as many times as it weighs.
 pub spec fn Summary.items(self) -> [T] { @marked + written_out(@batch.entries()) }
@@ -47,6 +49,7 @@ pub fn Summary.held(self) -> Int {
 }
 
 pub fn Summary.add(edit self, item: T, weight: Weight) {
+  require @weight <= Size.largest() - weight
   claim identical(@items(), (old self).items() + copies_of(item, weight))
     and @capacity == old @capacity
 
@@ -59,6 +62,7 @@ pub fn Summary.add(edit self, item: T, weight: Weight) {
   }
 
   @batch.push(item, weight)
+  @weight += weight
 }
 
 // Returns the marks in ascending order. They're all exact if the items fit in the capacity, or if
@@ -72,15 +76,20 @@ pub fn Summary.into_marks(take self) -> List<Mark<T>> {
 }
 
 fn Summary.merge_batch(edit self) {
+  claim never panics
   claim identical(@marked, (old self).items()) and @batch.size() == 0 and @capacity == old @capacity
   claim @marks.size <= (old self).stored().size
 
   spec items = @items()
+  spec entries = @batch.entries()
   (batch, weights) = replace(edit @batch, :plain([])).into_sorted()
-  spec sorted = written_out(paired(batch, weights))
+  spec sorted = paired(batch, weights)
+  proof reordered_copies(sorted, entries)
+  prove @marked.size + written_out(sorted).size == @weight
   marked_weight = if @marks.last() is some(last) { last.earliest + last.copies } else { 0 }
+  prove marked_weight == @marked.size
   @marks = merge(replace(edit @marks, []), marked_weight, batch, weights, @marked)
-  proof reordered(@marks, @marked + sorted, items)
+  proof reordered(@marks, @marked + written_out(sorted), items)
   @marked = proof_only(items)
 }
 

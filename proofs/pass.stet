@@ -3,7 +3,7 @@
 part of pass
 
 spec fn Stretch.allowance(self) -> Int {
-  if @summary is some(summary) { summary.capacity + 1 } else { 0 }
+  if self is :open(summary, _) { summary.capacity + 1 } else { 0 }
 }
 
 spec fn ascends<T: Ordered>(fences: [T]) -> Bool {
@@ -29,8 +29,28 @@ spec fn in_stretch<T: Ordered>(items: [T], fences: [T], at: Int) -> [T] {
   items.filter(item => is_in_stretch(item, fences, at))
 }
 
+// All of an item's copies go to the same stretch or fence.
+proof fn copies_land_together<T: Ordered + Owned>(items: [T], fences: [T], item: T, weight: Size) {
+  spec copies = copies_of(item, weight)
+  claim every at in 0..fences.size + 1 {
+    identical(
+      in_stretch(items + copies, fences, at),
+      if is_in_stretch(item, fences, at) {
+        in_stretch(items, fences, at) + copies
+      } else {
+        in_stretch(items, fences, at)
+      },
+    )
+  }
+
+  claim every fence in fences {
+    (items + copies).count(one => one == fence)
+      == items.count(one => one == fence) + if item == fence { weight } else { 0 }
+  }
+}
+
 spec fn Stretch.has_seen(self, items: [T]) -> Bool {
-  @count == items.size and (@summary is not some(summary) or identical(summary.items(), items))
+  @weight() == items.size and (self is not :open(summary, _) or identical(summary.items(), items))
 }
 
 // Whether the first and the last of the positions start..end have exact marks.
@@ -49,17 +69,17 @@ proof fn pins_stretch<T: Ordered + Owned + Copy>(
   require 0 <= at <= pass.fences.size, before.is_prefix_of(marks)
 
   spec start = count_before(pass.items, pass.fences, at)
-  spec end = start + pass.stretches[at].count
+  spec end = start + pass.stretches[at].weight()
 
   require pins_all(before, pass, start)
-  require pass.stretches[at].summary is none or has_ends(marks, start, end)
+  require pass.stretches[at] is :closed(_) or has_ends(marks, start, end)
 
   claim pins_all(marks, pass, end)
 
   stretch_counts(pass.items, pass.fences, at)
   prove every known: Progress<T>, position: Size {
     if start <= position < end and pass.watches(known) and known.is_true_of(pass.items, position) {
-      pass.stretches[at].summary is not none
+      pass.stretches[at] is :open(_, _)
         and known.span(pass.items).0 <= start
         and end <= known.span(pass.items).1
     }
