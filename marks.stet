@@ -3,7 +3,7 @@
 //
 // Positions and counts here are among the copies that weighted items stand for.
 
-import ./weights { Weight, copies_of, paired, prefix_weighs_less, written_out }
+import ./weights { Weight, Weighted, copies_of, paired, prefix_weighs_less, written_out }
 
 // In a full sort, `copies` items that equal `item` are side by side, and the first of them has an
 // index from `earliest` to `latest`. If the two differ, the stream may have more copies than that.
@@ -110,13 +110,21 @@ pub fn merge<T: Ordered + Owned>(
         every mark in merged { mark.item <= item }
       }
 
+      spec left = marks
       merged.push((marks.pop() else never).shifted(added))
+      proof mark_moves(merged, left, items, written_out(entries[..at]))
     }
 
     // Any of the old items that are below the next mark may be below this item too.
     latest = (marks.last()?.latest else count) + added
     weight = weights.get(at) else 1
+    spec before = merged
     append(edit merged, item, weight, latest, proof_only(items + written_out(entries[..at])))
+    proof item_joins(before, merged, marks, items, written_out(entries[..at]), entries[at])
+    prove identical(
+      written_out(entries[..at + 1]),
+      written_out(entries[..at]) + copies_of(entries[at].item, weight),
+    )
     added += weight
   }
 
@@ -125,7 +133,9 @@ pub fn merge<T: Ordered + Owned>(
     invariant if did_span { will_span(merged, marks, count, added) }
     invariant if is_sound { is_merging(merged, marks, items, all) }
 
+    spec left = marks + [mark]
     merged.push(mark.shifted(added))
+    proof mark_moves(merged, left, items, all)
   }
 
   merged
@@ -149,6 +159,43 @@ spec fn is_merging<T: Ordered + Owned>(
     and (every mark in left {
       every done in merged { done.item < mark.item }
     })
+}
+
+// The last of `merged` has just come from the end of `left`.
+proof fn mark_moves<T: Ordered + Owned>(
+  merged: [Mark<T>],
+  left: [Mark<T>],
+  items: [T],
+  added: [T],
+) {
+  require merged.size > 0 and left.size > 0
+
+  spec was = left[left.size - 1]
+  spec now = merged[merged.size - 1]
+
+  require identical(now.item, was.item) and now.copies == was.copies
+  require now.earliest == was.earliest + added.size and now.latest == was.latest + added.size
+
+  claim if is_merging(merged[..merged.size - 1], left, items, added) {
+    is_merging(merged, left[..left.size - 1], items, added)
+  }
+}
+
+proof fn item_joins<T: Ordered + Owned>(
+  before: [Mark<T>],
+  merged: [Mark<T>],
+  left: [Mark<T>],
+  items: [T],
+  added: [T],
+  entry: Weighted<T>,
+) {
+  spec copies = copies_of(entry.item, entry.weight)
+  claim if is_merging(before, left, items, added)
+      and describes(merged, items + added + copies)
+      and (every mark in merged { mark.item <= entry.item })
+      and (left.size == 0 or entry.item < left[left.size - 1].item) {
+    is_merging(merged, left, items, added + copies)
+  }
 }
 
 spec fn will_span<T: Owned>(merged: [Mark<T>], left: [Mark<T>], count: Int, added: Int) -> Bool {

@@ -70,6 +70,7 @@ fn use_every_call<T: Ordered + Owned + Copy>(ranks: [Rank], memory_limit: Int, r
   _ = finder.held()
   if finder.progress.first() is some(known) { ask_progress(known, known) }
   read_twice(edit finder, rows, rows)
+  misread_one_weight(edit finder, rows, rows)
   _ = search(ranks, memory_limit, rows)
 }
 
@@ -246,6 +247,51 @@ pub fn read_twice<T: Ordered + Owned + Copy>(
   proof reordered_rows(replay, rows)
   _ = read_all(edit finder, rows) catch _ { return }
   _ = read_all(edit finder, replay)
+}
+
+// Whether `replay` is `rows` in any order, but with another weight in one row.
+pub spec fn differ_in_one_weight<T: Owned>(rows: [Row<T>], replay: [Row<T>]) -> Bool {
+  any at in 0..rows.size {
+    any other: Row<T> {
+      (other.weight else 1) != (rows[at].weight else 1)
+        and is_permutation(replay, rows.with_item_at(at, other))
+    }
+  }
+}
+
+// One changed weight is always caught, with or without fingerprints, and nothing is lost.
+pub fn misread_one_weight<T: Ordered + Owned + Copy>(
+  edit finder: Finder<T>,
+  rows: [Row<T>],
+  replay: [Row<T>],
+) {
+  spec is_misread = old finder.count == rows.size
+    and old finder.total_weight == copies_in(rows).size
+    and differ_in_one_weight(rows, replay)
+  claim if is_misread {
+    if are_within_limit(replay) { fails :items_changed } else { fails :too_much_weight }
+  }
+
+  claim if is_misread { identical(finder.progress, old finder.progress) }
+
+  proof one_weight_changes_the_total(rows, replay)
+  _ = read_all(edit finder, replay)
+}
+
+proof fn one_weight_changes_the_total<T: Owned>(rows: [Row<T>], replay: [Row<T>]) {
+  claim if differ_in_one_weight(rows, replay) {
+    replay.size == rows.size and copies_in(replay).size != copies_in(rows).size
+  }
+
+  prove every at in 0..rows.size {
+    every other: Row<T> {
+      if is_permutation(replay, rows.with_item_at(at, other)) {
+        replay.size == rows.size
+          and copies_in(replay).size - copies_in(rows).size
+            == (other.weight else 1) - (rows[at].weight else 1)
+      }
+    }
+  }
 }
 
 proof fn reordered_rows<T: Owned>(rows: [Row<T>], others: [Row<T>]) {
