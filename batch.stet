@@ -92,6 +92,4 @@ proof fn reordered_items<T: Owned>(items: [T], others: [T]) {
 
   prove identical(paired(items, []), items.map(item => Weighted { item, weight: 1 }))
   prove identical(paired(others, []), others.map(item => Weighted { item, weight: 1 }))
-
-  permutation_map(items, others, item => Weighted { item, weight: 1 })
 }

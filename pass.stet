@@ -98,6 +98,7 @@ pub inline fn Pass.next(known: [Progress<T>], pivots: [T], memory: Int, seed: u6
     for at in place(fences, bracket.low)..place(fences, bracket.high) { is_open[at + 1] = true }
   }
 
+  // The callers leave enough memory for this many open stretches.
   prove is_open.count(open => open) <= pivots.size + 2 * known.size + 1
   Pass.fenced(fences, is_open, memory, seed)
 }

@@ -302,12 +302,11 @@ proof fn reordered_rows<T: Owned>(rows: [Row<T>], others: [Row<T>]) {
   }
 
   if is_permutation(rows, others) {
-    permutation_map(rows, others, row => row.fingerprint)
     prove every item in copies_in(rows) + copies_in(others) {
       copies_in(rows).count_of(item) == copies_in(others).count_of(item)
     } by {
       copies_add_up(rows, item)
-      copies_add_up(others, item)
+      copies_add_up(others, item)  // The two sums have the same terms.
     }
   }
 }

@@ -107,6 +107,8 @@ fn Summary.thin(edit self, take step: Int) {
   var needed = needed_marks(@marks, @max_gap)
   while needed.size > room {
     invariant are_ascending_indexes(needed, @marks.size) and has_both_ends(needed, @marks.size)
+
+    // A step at most doubles the limit, and the largest limit leaves only the two ends.
     invariant 1 <= step <= @max_gap + 1 and (@max_gap < Size.largest() or needed.size == 2)
     decreases 2 * Size.largest() - @max_gap
 

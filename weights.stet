@@ -40,7 +40,7 @@ pub proof fn reordered_copies<T: Owned>(entries: [Weighted<T>], others: [Weighte
     written_out(entries).count_of(item) == written_out(others).count_of(item)
   } by {
     count_is_weight(entries, item)
-    count_is_weight(others, item)
+    count_is_weight(others, item)  // The two sums have the same terms.
   }
 }
 
