@@ -21,7 +21,7 @@ pub fn Batch.size(self) -> Size {
   }
 }
 
-pub fn Batch.push(edit self, take item: T, weight: Weight) {
+pub inline fn Batch.push(edit self, take item: T, weight: Weight) {
   claim identical(@entries(), (old self).entries() + [Weighted { item: old item, weight }])
 
   if weight > 1 and edit self is :plain(items) { self = :weighted(weighing_one(items.take())) }

@@ -173,7 +173,8 @@ pub proof fn counts_far_enough(count: Size, more: Size) {
   }
 }
 
-// It's inline so that an item without a weight pays nothing for the items that have one.
+// This is inline, as are `Summary.add` and `Batch.push`, so that an item without a weight pays
+// nothing for the items that have one.
 pub inline fn Pass.add(
   edit self,
   item: T,

@@ -48,7 +48,7 @@ pub fn Summary.held(self) -> Int {
   @marks.size + @batch.size()
 }
 
-pub fn Summary.add(edit self, item: T, weight: Weight) {
+pub inline fn Summary.add(edit self, item: T, weight: Weight) {
   require @weight <= Size.largest() - weight
   claim identical(@items(), (old self).items() + copies_of(item, weight))
     and @capacity == old @capacity
