@@ -3,19 +3,23 @@
 None.
 
 ## Rules that must always hold
-1. An answer equals the item that a full sort would put at that rank, if each item were written out as many times as it weighs, however many duplicates there are.
+1. An answer equals the item that a full sort would put at that rank, if each item were written out as many times as it weighs, however many duplicates there are and however often the limit changes.
 2. The bounds that I'm shown are true: my answer is between them.
 3. No pass is wasted. Each one settles every open rank or leaves it fewer candidates, so the rereading ends.
-4. It never holds more items than my memory limit, even in the middle of a call.
+4. It never holds more items than my memory limit, even in the middle of a call. A lower limit holds as soon as the call that sets it returns, even partway through a pass, and that call stays within the old one.
 5. A replay with a different number of items is rejected, and costs me nothing that earlier passes found.
 6. A replay of the same items with the same weights and fingerprints, in any order, is never rejected.
 7. A replay of the right length in which just one fingerprint differs is always rejected, and costs me nothing that earlier passes found.
 8. A replay of the right length in which just one weight differs is always rejected, and costs me nothing that earlier passes found.
-9. All of that holds for any ordered type of item, with or without weights, and every call that I can reach comes back without a panic.
+9. Changing the limit costs me nothing that earlier passes found, and none of the items that this pass has had.
+10. All of that holds for any ordered type of item, with or without weights, and every call that I can reach comes back without a panic.
 
 ## Other rules
 - The memory limit counts items, whatever they weigh.
-- The least memory is 32 items a rank.
+- The least memory is 32 items a rank. A changed limit needs as much, even for ranks that are settled.
+- Lowering the limit frees the bytes too, and not only the items.
+- A change before a pass's first item gives that pass just what the new limit would have. Partway through, the pass gets the new room at once, but what it had to drop stays dropped.
+- A limit that's refused, or that the search already has, changes nothing.
 - The caller names the low or the high median.
 - An item given no weight weighs 1. A replay may give it the weight 1 instead, or the other way round.
 - An item of weight 0 is never an answer or a bound. It counts as fed, and so does its fingerprint.
