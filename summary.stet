@@ -1,4 +1,4 @@
-// Summarizes any number of items in a fixed amount of memory, as a list of marks.
+// Summarizes any number of items in a given amount of memory, as a list of marks.
 //
 // Items wait in a batch until the memory is full. Then they're merged into the marks, and the marks
 // are thinned to half of the memory. The least and the greatest item are always kept, so their
@@ -53,16 +53,20 @@ pub inline fn Summary.add(edit self, item: T, weight: Weight) {
   claim identical(@items(), (old self).items() + copies_of(item, weight))
     and @capacity == old @capacity
 
-  if @held() >= @capacity {
-    // Gaps grow by about an item's weight a batch. But an item that outweighs them keeps its mark,
-    // so the rest of its weight doesn't widen them.
-    step = @batch.mean_weight(most: @max_gap + 1)
-    @merge_batch()
-    @thin(step)
-  }
-
+  if @held() >= @capacity { @compact(@capacity) }
   @batch.push(item, weight)
   @weight += weight
+}
+
+// Changes the capacity. Marks are only dropped if what's held doesn't fit in the new one.
+pub fn Summary.resize(edit self, capacity: Capacity) {
+  claim identical(@items(), (old self).items()) and @capacity == capacity
+
+  if @held() > capacity { @compact(capacity) }
+
+  // However few the marks are, their list has room for the whole of the last merge.
+  if capacity < @capacity { @marks.shrink_to_fit() }
+  @capacity = capacity
 }
 
 // Returns the marks in ascending order. They're all exact if the items fit in the capacity, or if
@@ -73,6 +77,18 @@ pub fn Summary.into_marks(take self) -> List<Mark<T>> {
 
   @merge_batch()
   @marks
+}
+
+// Leaves only marks, and at most half of `capacity`.
+fn Summary.compact(edit self, capacity: Capacity) {
+  claim identical(@items(), (old self).items()) and @capacity == old @capacity
+  claim @marks.size <= capacity / 2 and @batch.size() == 0
+
+  // Gaps grow by about an item's weight a batch. But an item that outweighs them keeps its mark,
+  // so the rest of its weight doesn't widen them.
+  step = @batch.mean_weight(most: @max_gap + 1)
+  @merge_batch()
+  @thin(capacity, step)
 }
 
 fn Summary.merge_batch(edit self) {
@@ -94,12 +110,12 @@ fn Summary.merge_batch(edit self) {
 }
 
 // If the limit on gaps has to grow, it tries `step` more first.
-fn Summary.thin(edit self, take step: Int) {
+fn Summary.thin(edit self, capacity: Capacity, take step: Int) {
   require 1 <= step <= @max_gap + 1
-  claim @marks.size <= @capacity / 2
+  claim @marks.size <= capacity / 2
   claim identical(self, Summary { ..old self, marks: @marks, max_gap: @max_gap })
 
-  room = @capacity / 2
+  room = capacity / 2
   if @marks.size <= room { return }
 
   // A gap never closes, and a stream can land in the widest one batch after batch. So the limit

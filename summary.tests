@@ -68,3 +68,51 @@ test "the gaps stay as small among heavy items, and a few huge ones don't widen 
   limit = if order is :converging { 1500 } else { 250 }
   for i in 1..marks.size { expect gap(marks[i - 1], marks[i]) <= limit * weight }
 }
+
+test "the marks stay true, and the two ends exact, as the capacity changes" (
+  steps: List<(List<(u8, u8)>, u8)>,
+) {
+  var summary = Summary<Int>.new(40), copies = List<Int>()
+  for (bytes, spare) in steps {
+    for (item, drawn) in bytes {
+      weight = [1, 1, 1, 2, 30][drawn % 5]
+      summary.add(item, weight)
+      copies.grow_by(weight, item)
+    }
+
+    capacity = 4 + Int(spare) % 32
+    summary.resize(capacity)
+    expect summary.capacity == capacity and summary.held() <= capacity
+  }
+
+  marks = summary.into_marks()
+  expect_true_marks(marks, copies)
+  expect marks.first()?.item == copies.min() and marks.last()?.item == copies.max()
+  expect marks.is_empty() or (is_exact(marks[0]) and is_exact(marks[marks.size - 1]))
+}
+
+test "items that just fit a new capacity are all kept" {
+  items = arranged(each(Order.all), 100)
+  (capacity, early) = each((1000, 100), (1000, 60), (60, 60))
+  var summary = Summary<Int>.new(capacity)
+  for item in items[..early] { summary.add(item, 1) }
+  summary.resize(100)
+  for item in items[early..] { summary.add(item, 1) }
+  marks = summary.into_marks()
+  expect marks.size == 100 and marks.all(is_exact)
+}
+
+test "the gaps stay small when the capacity is cut partway" {
+  order = each(Order.all)
+  cut_at = each(5000, 19_999)
+  var summary = Summary<Int>.new(10_000)
+  for at, item in arranged(order, 20_000) {
+    if at == cut_at { summary.resize(400) }
+    summary.add(item, 1)
+  }
+
+  // These are the limits for a capacity that was 400 all along.
+  marks = summary.into_marks()
+  limit = if order is :converging { 1500 } else { 250 }
+  for i in 1..marks.size { expect gap(marks[i - 1], marks[i]) <= limit }
+}
