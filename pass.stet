@@ -113,15 +113,35 @@ fn Pass.fenced(take fences: List<T>, is_open: [Bool], memory: Int, seed: u64) ->
   claim every at, stretch in result.stretches { (stretch is :open(_, _)) == is_open[at] }
 
   open_count = is_open.count(open => open)
-
-  // One item of each share is for the sample.
   stretches = is_open.map(open => {
-    if open { Stretch<T>.open(Summary.new(memory / open_count - 1), none) } else { :closed(0) }
+    if open {
+      Stretch<T>.open(Summary.new(capacity_for(memory, open_count)), none)
+    } else {
+      :closed(0)
+    }
   })
 
   proof if open_count > 0 { equal_shares(stretches, is_open, memory / open_count) }
   Pass { fence_counts: List.filled(fences.size, 0), fences, stretches, rng: random.new(seed) }
 }
+
+// Shares out `memory` among the summaries, as a new pass would. What's been fed still counts, but a
+// summary that no longer fits keeps less detail.
+pub fn Pass.resize(edit self, memory: Int) {
+  require 5 * @stretches.size <= memory <= Int.max_value() - @fences.size
+  claim identical(self, Pass { ..old self, stretches: @stretches })
+  claim @allowance() <= memory + @fences.size
+  claim every known: Progress<T> { @watches(known) == (old self).watches(known) }
+  claim @summarizes_all() == (old self).summarizes_all()
+
+  open_count = @stretches.count(stretch => stretch is :open(_, _))
+  for edit stretch in @stretches {
+    if edit stretch is :open(summary, _) { summary.resize(capacity_for(memory, open_count)) }
+  }
+}
+
+// Returns each summary's capacity. One item of an open stretch's share is for its sample.
+fn capacity_for(memory: Int, open_count: Size) -> Int { memory / open_count - 1 }
 
 // Returns how many of the fences are below `item`.
 fn place<T: Ordered>(fences: [T], item: T) -> Int {

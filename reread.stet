@@ -178,10 +178,26 @@ pub fn Finder.new(ranks: [Rank], memory_limit: Int) -> Finder<T> fails SetupErro
   }
 
   if ranks.first_where(rank => not rank.is_valid()) is some(rank) { fail :invalid_rank(rank) }
-  needed = min_memory_per_rank * max(ranks.size, 1)
-  if memory_limit < needed { fail :too_little_memory(Shortfall { memory_limit, needed }) }
+  check_memory(ranks, memory_limit)
 
   Finder { ranks, memory_limit, pass: Pass.first(summary_memory(ranks, memory_limit)) }
+}
+
+// Raises or lowers the limit, at any time, and goes on from where the search was. What doesn't fit
+// in a lower limit is freed before this returns, so the pass that's under way may narrow less.
+pub fn Finder.set_memory_limit(edit self, memory_limit: Int) fails SetupError {
+  claim terminates
+  claim never panics
+
+  check_memory(@ranks, memory_limit)
+  if memory_limit == @memory_limit { return }
+  @pass.resize(summary_memory(@ranks, memory_limit))
+  @memory_limit = memory_limit
+}
+
+fn check_memory(ranks: [Rank], memory_limit: Int) fails SetupError {
+  needed = min_memory_per_rank * max(ranks.size, 1)
+  if memory_limit < needed { fail :too_little_memory(Shortfall { memory_limit, needed }) }
 }
 
 // A search for no ranks needs a reserve too, since a new sample is copied before the old one goes.
