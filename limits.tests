@@ -1,4 +1,6 @@
 // Checks searches whose memory limit changes.
+import random
+import ./helpers { Order, arranged }
 import ./reread { Finder, Outcome, Rank, Shortfall }
 
 // Each number from 0 to `count - 1`, once.
@@ -177,4 +179,125 @@ test "a pass that has only had items of weight 0 keeps them" {
 
   finder.add_weighted(1, 0, fingerprint: 1)
   expect read_pass(edit finder, [5]) == :done([5])
+}
+
+test "a change before any pass gives it what it would have had, whatever came between" (
+  limits: List<u16>,
+  last: u8,
+) {
+  items = scattered(2000)
+  ranks: List<Rank> = [:low_median, :quantile(1, 10)]
+  memory_limit = 64 + Int(last)
+  var finder = Finder<Int>.new(ranks, 5000), plain = Finder<Int>.new(ranks, memory_limit)
+  loop {
+    for spare in limits { finder.set_memory_limit(64 + Int(spare)) }
+    finder.set_memory_limit(memory_limit)
+    outcome = read_pass(edit finder, items)
+    expect outcome == read_pass(edit plain, items)
+    if outcome is :done(_) { break }
+  }
+}
+
+test "a change between passes gives the same pass as restarting after it" (spares: List<u8>) {
+  items = scattered(2000)
+  var finder = Finder<Int>.new([:low_median, :quantile(1, 10)], 100)
+  for spare in spares.first_items(4) {
+    finder.set_memory_limit(64 + Int(spare))
+    var restarted = copy finder
+    restarted.restart_pass()
+    expect read_pass(edit finder, items) == read_pass(edit restarted, items)
+  }
+}
+
+// Sets a limit that's usually near the least, and is sometimes refused.
+fn change_at_random<T: Ordered + Owned + Copy>(edit finder: Finder<T>, edit rng: random.Rng) {
+  before = copy finder
+  needed = 32 * finder.ranks.size
+  memory_limit = needed - 3 + rng.below(1 << (2 + rng.below(8)))
+  if memory_limit < needed {
+    expect finder.set_memory_limit(memory_limit) fails :too_little_memory(_)
+    expect finder.memory_limit == before.memory_limit and finder.held() == before.held()
+  } else {
+    finder.set_memory_limit(memory_limit)
+    expect finder.memory_limit == memory_limit and finder.held() <= memory_limit
+  }
+
+  expect finder.progress == before.progress and finder.passes == before.passes
+  expect finder.count == before.count and finder.total_weight == before.total_weight
+}
+
+// Changes the limit all through a search, and checks every pass against a full sort of the copies.
+fn check_changing_search<T: Ordered + Owned + Copy>(
+  seed: u16,
+  order: Order,
+  item_for: fn(Int) -> T,
+) {
+  var rng = random.new(u64(seed))
+  (duplicates, heaviest, rarity) = (1 + rng.below(3), rng.below(3) * 4, 1 << rng.below(9))
+  rows = arranged(order, 1 + rng.below(800)).map(n => {
+    (item_for(n / duplicates), if heaviest == 0 or n == 0 { 1 } else { rng.below(heaviest) })
+  })
+
+  in_order = rows.flat_map(((item, weight)) => List.filled(weight, item)).sorted()
+  positions = List.filled_by(1 + rng.below(3), _ => rng.below(in_order.size))
+  var finder = Finder<T>.new(positions.map(at => Rank.smallest(at + 1)), 1000)
+  var reported = List.filled(positions.size, in_order.size)
+  loop {
+    for at, (item, weight) in rows {
+      if rng.below(rarity) == 0 { change_at_random(edit finder, edit rng) }
+      finder.add_weighted(item, weight, fingerprint: at)
+      expect finder.held() <= finder.memory_limit
+    }
+
+    change_at_random(edit finder, edit rng)
+    if rng.below(5) == 0 {
+      finder.restart_pass()
+      continue
+    }
+
+    is_last = finder.progress.size > 0 and finder.progress.all(known => known is :settled(_))
+    _ = finder.end_pass()
+    expect finder.count == rows.size and finder.total_weight == in_order.size
+    for i, known in finder.progress {
+      match known {
+        :settled(item) => expect item == in_order[positions[i]]
+        :open(b) => {
+          expect b.low < in_order[positions[i]] < b.high
+          expect in_order.count(item => b.low < item < b.high) <= b.candidates < reported[i]
+          reported[i] = b.candidates
+        }
+      }
+    }
+
+    if is_last { return }  // That's one more pass than the answers took.
+  }
+}
+
+test "every pass agrees with a full sort, however often the limit changes" (
+  seed: u16,
+  order: Order,
+) {
+  check_changing_search(seed, order, n => n)
+}
+
+test "the limit can change for any ordered type of item" (seed: u16, order: Order) {
+  check_changing_search(seed, order, n => "{n}")
+  check_changing_search(seed, order, n => (if n % 2 == 0 { 0.0 } else { -0.0 }, n / 3))
+}
+
+test "a limit that keeps changing takes about the passes that its lowest would" {
+  items = arranged(each(Order.all), 20_000)
+  period = each(1, 7, 1000)
+  var finder = Finder<Int>.new([:low_median], 100), steady = copy finder
+  expect read_until_done(edit steady, items) == [9999]
+  loop {
+    for at, item in items {
+      finder.set_memory_limit(if at / period % 2 == 0 { 5000 } else { 100 })
+      finder.add(item)
+    }
+
+    if finder.end_pass() is :done(_) { break }
+  }
+
+  expect finder.progress == [:settled(9999)] and finder.passes <= steady.passes + 1
 }
