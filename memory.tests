@@ -60,6 +60,22 @@ test "held() counts every item that a finder really holds" {
   expect finder.passes > 1
 }
 
+test "held() counts every item that a finder really holds as its limit changes" {
+  weights = each(Weights.all)
+  var finder = Finder<Heavy>.new(spread_ranks(2), 64), item = heavy_item()
+  loop {
+    for at, numbers in arranged(:shuffled, 600).chunks(100) {
+      feed(edit finder, edit item, numbers, weights)
+      finder.set_memory_limit([150, 100, 64][at % 3])
+      expect finder.held() == weighed_items(finder) and finder.held() <= finder.memory_limit
+    }
+
+    if finder.end_pass() is :done(_) { break }
+  }
+
+  expect finder.passes > 1
+}
+
 // Returns all the bytes that a search asks the heap for.
 fn bytes_to_search(numbers: [Int], has_fingerprints: Bool) -> Int {
   sim.bytes_allocated(() => {
@@ -153,4 +169,54 @@ pub fn search_long_streams(rank_count: Size, memory_limit: Int, weights: Weights
       if finder.end_pass() is :done(_) { break }
     }
   }
+}
+
+// Lowers the limit in each pass, and has another job take all that was given back, at `item_bytes`
+// an item. So the peak is only within `memory_limit` if the finder keeps to the lower one.
+fn search_giving_back<T: Ordered + Owned + Copy>(
+  rank_count: Size,
+  memory_limit: Int,
+  weights: Weights,
+  item_bytes: Int,
+  item_for: fn(Int) -> T,
+) {
+  count = 3 * memory_limit
+  least = 32 * max(rank_count, 1)
+  for lower in [least, (least + memory_limit) / 2, memory_limit - 1] {
+    for cut_at in 0..=count by count / 9 {
+      for different in [count, 3] {
+        var finder = Finder<T>.new(spread_ranks(rank_count), memory_limit)
+        loop {
+          finder.set_memory_limit(memory_limit)
+          for i in 0..cut_at {
+            add_row(edit finder, item_for(i * 7919 % different), i, weights)
+          }
+
+          finder.set_memory_limit(lower)
+          other_job = List.filled((memory_limit - lower) * item_bytes, u8(1))
+          for i in cut_at..count {
+            add_row(edit finder, item_for(i * 7919 % different), i, weights)
+          }
+
+          is_done = finder.end_pass() is :done(_)
+          expect other_job.last() == 1
+          if is_done { break }
+        }
+      }
+    }
+  }
+}
+
+pub fn give_back_heavy_items(rank_count: Size, memory_limit: Int, weights: Weights) {
+  search_giving_back(rank_count, memory_limit, weights, heavy_bytes, n => {
+    var item = heavy_item()
+    item[0] = n
+    item
+  })
+}
+
+// The other job goes by README.md's figures for an Int.
+pub fn give_back_ints(rank_count: Size, memory_limit: Int, weights: Weights) {
+  item_bytes = if weights is :unweighted { 100 } else { 108 }
+  search_giving_back(rank_count, memory_limit, weights, item_bytes, n => n)
 }

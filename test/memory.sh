@@ -13,12 +13,13 @@ peak_bytes() {
   esac
 }
 
+# The limit itself, for the search $1.
 check_items() {
-  bytes=$(peak_bytes "search_heavy_items($1, $2, :$weights)")
+  bytes=$(peak_bytes "$1($2, $3, :$weights)")
   items=$((bytes / 65536 - 1))  # That's heavy_bytes, and one item is the caller's.
-  echo "$weights, $1 ranks, limit $2: at most $items items"
-  test "$items" -le "$2"
-  test "$items" -gt $(($2 / 2))  # Otherwise the search was too easy to show anything.
+  echo "$weights, $1, $2 ranks, limit $3: at most $items items"
+  test "$items" -le "$3"
+  test "$items" -gt $(($3 / 2))  # Otherwise the search was too easy to show anything.
 }
 
 # README.md's figure, for the search $1, whose items are $2 bytes wide.
@@ -35,12 +36,12 @@ check_bytes() {
 check_all() {
   weights=$1 fixed_bytes=$2
 
-  check_items 0 32
-  check_items 0 72
-  check_items 1 32
-  check_items 1 100
-  check_items 2 64
-  check_items 5 160
+  check_items search_heavy_items 0 32
+  check_items search_heavy_items 0 72
+  check_items search_heavy_items 1 32
+  check_items search_heavy_items 1 100
+  check_items search_heavy_items 2 64
+  check_items search_heavy_items 5 160
 
   # These limits are just past a list's doubling.
   check_bytes "search_int_arrays<1>" 8 1 32
@@ -60,8 +61,18 @@ check_all() {
 
   check_bytes search_long_streams 2 2 300
   check_bytes search_long_streams 2 3 300
+
+  # What a lower limit gives back is really free, from the moment that it's set.
+  check_items give_back_heavy_items 1 100
+  check_items give_back_heavy_items 3 160
+  check_bytes give_back_ints 8 1 4114
+  check_bytes give_back_ints 8 8 2150
 }
 
-check_all unweighted 68
-check_all all_weighted 76
-check_all late_weights 76
+# One after another, these would take over a minute.
+check_all unweighted 68 & first=$!
+check_all all_weighted 76 & second=$!
+check_all late_weights 76 & third=$!
+status=0
+for job in $first $second $third; do wait "$job" || status=1; done
+exit $status
