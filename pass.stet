@@ -130,7 +130,7 @@ fn Pass.fenced(take fences: List<T>, is_open: [Bool], memory: Int, seed: u64) ->
 pub fn Pass.resize(edit self, memory: Int) {
   require 5 * @stretches.size <= memory <= Int.max_value() - @fences.size
   claim identical(self, Pass { ..old self, stretches: @stretches })
-  claim @allowance() <= memory + @fences.size
+  claim @allowance() <= memory + @fence_count()
   claim every known: Progress<T> { @watches(known) == (old self).watches(known) }
   claim @summarizes_all() == (old self).summarizes_all()
 
@@ -138,6 +138,9 @@ pub fn Pass.resize(edit self, memory: Int) {
   for edit stretch in @stretches {
     if edit stretch is :open(summary, _) { summary.resize(capacity_for(memory, open_count)) }
   }
+
+  spec is_open = (old @stretches).map(stretch => stretch is :open(_, _))
+  proof if open_count > 0 { equal_shares(@stretches, is_open, memory / open_count) }
 }
 
 // Returns each summary's capacity. One item of an open stretch's share is for its sample.
@@ -203,7 +206,7 @@ pub inline fn Pass.add(
 ) {
   claim identical(@items, old @items + copies_of(item, given_weight else 1))
   claim @given_weight == old @given_weight + (given_weight else 0)
-  claim @allowance() == (old self).allowance()
+  claim @allowance() == (old self).allowance() and @fence_count() == (old self).fence_count()
   claim identical(@fingerprints, old @fingerprints + [fingerprint])
   claim every known: Progress<T> { @watches(known) == (old self).watches(known) }
   claim @summarizes_all() == (old self).summarizes_all()
@@ -350,6 +353,8 @@ spec fn Stretch.stored(self) -> [T] {
   :open(summary, sample) = self else return []
   summary.stored() + if sample is some(item) { [item] } else { [] }
 }
+
+pub spec fn Pass.fence_count(self) -> Int { @fences.size }
 
 // The most items that the pass can ever hold.
 pub spec fn Pass.allowance(self) -> Int {

@@ -18,6 +18,10 @@ Invoice is Ordered
 // What one call feeds in. Each item has a weight or none, and a fingerprint or none.
 pub data Row<T: Owned> { item: T, weight: Size?, fingerprint: Fingerprint? }
 
+// A limit, allowed or not, that's set after `passes` accepted passes and `fed` rows of the next.
+// The laws take any list of these, so they hold however often the limit changes.
+pub data Change { passes: Size, fed: Size, memory_limit: Int }
+
 // Each item, written out as many times as it weighs.
 pub spec fn copies_in<T: Owned>(rows: [Row<T>]) -> [T] {
   claim result.size == rows.sum(row => row.weight else 1)
@@ -54,24 +58,30 @@ pub spec fn full_sort<T: Exact + Ordered>(items: [T]) -> [T] {
 pub fn use_each_type(
   ranks: [Rank],
   memory_limit: Int,
+  changes: [Change],
   ints: [Row<Int>],
   texts: [Row<AnyText>],
   numbers: [Row<Number>],
   invoices: [Row<Invoice>],
 ) {
-  use_every_call(ranks, memory_limit, ints)
-  use_every_call(ranks, memory_limit, texts)
-  use_every_call(ranks, memory_limit, numbers)
-  use_every_call(ranks, memory_limit, invoices)
+  use_every_call(ranks, memory_limit, ints, changes)
+  use_every_call(ranks, memory_limit, texts, changes)
+  use_every_call(ranks, memory_limit, numbers, changes)
+  use_every_call(ranks, memory_limit, invoices, changes)
 }
 
-fn use_every_call<T: Ordered + Owned + Copy>(ranks: [Rank], memory_limit: Int, rows: [Row<T>]) {
+fn use_every_call<T: Ordered + Owned + Copy>(
+  ranks: [Rank],
+  memory_limit: Int,
+  rows: [Row<T>],
+  changes: [Change],
+) {
   var finder = Finder<T>.new(ranks, memory_limit)
   _ = finder.held()
   if finder.progress.first() is some(known) { ask_progress(known, known) }
-  read_twice(edit finder, rows, rows)
-  misread_one_weight(edit finder, rows, rows)
-  _ = search(ranks, memory_limit, rows)
+  read_twice(edit finder, rows, rows, changes)
+  misread_one_weight(edit finder, rows, rows, changes)
+  _ = search(ranks, memory_limit, rows, changes)
 }
 
 // Exporting a type exports its methods, so an importer can make these calls too, with any values.
@@ -96,6 +106,7 @@ pub fn search<T: Ordered + Owned + Copy>(
   ranks: [Rank],
   memory_limit: Int,
   rows: [Row<T>],
+  changes: [Change],
 ) -> List<T> {
   spec items = copies_in(rows)
   claim terminates
@@ -110,7 +121,7 @@ pub fn search<T: Ordered + Owned + Copy>(
   }
 
   var finder = Finder<T>.new(ranks, memory_limit)
-  if read_all(edit finder, rows) is :done(answers) { return answers }
+  if read_all(edit finder, rows, changes) is :done(answers) { return answers }
   loop {
     invariant finder.ranks == ranks and finder.count == rows.size
     invariant finder.total_weight == items.size and are_within_limit(rows)
@@ -118,7 +129,7 @@ pub fn search<T: Ordered + Owned + Copy>(
     invariant identical(finder.accepted_fingerprints(), fingerprints_in(rows))
     decreases work_left(finder.progress)
 
-    if read_all(edit finder, rows) is :done(answers) { return answers }
+    if read_all(edit finder, rows, changes) is :done(answers) { return answers }
   }
 }
 
@@ -129,7 +140,11 @@ spec fn work_left<T: Owned>(known: [Progress<T>]) -> Int {
 }
 
 // Whatever the earlier passes were fed, one that's accepted agrees with a full sort of its items.
-pub fn read_all<T: Ordered + Owned + Copy>(edit finder: Finder<T>, rows: [Row<T>]) -> Outcome<T> {
+pub fn read_all<T: Ordered + Owned + Copy>(
+  edit finder: Finder<T>,
+  rows: [Row<T>],
+  changes: [Change],
+) -> Outcome<T> {
   spec items = copies_in(rows)
   spec fingerprints = fingerprints_in(rows)
   spec in_order = full_sort(items)
@@ -218,14 +233,25 @@ pub fn read_all<T: Ordered + Owned + Copy>(edit finder: Finder<T>, rows: [Row<T>
     invariant identical(finder.fed_fingerprints(), fingerprints_in(rows[..at]))
     invariant finder.given_weight() == rows[..at].sum(done => done.weight else 0)
 
+    change_limit(edit finder, changes, fed: at)
     match row.weight {
       some(weight) => finder.add_weighted(row.item, weight, row.fingerprint)
       none => finder.add(row.item, row.fingerprint)
     }
   }
 
+  change_limit(edit finder, changes, fed: rows.size)
   proof counts_place_a_bound(items)
   finder.end_pass()
+}
+
+// Makes the changes that are due, and carries on after one that's refused.
+fn change_limit<T: Ordered + Owned + Copy>(edit finder: Finder<T>, changes: [Change], fed: Size) {
+  for change in changes {
+    if change.passes == finder.passes and change.fed == fed {
+      finder.set_memory_limit(change.memory_limit) catch _ {}
+    }
+  }
 }
 
 // Reads a replay, if the pass before it is accepted.
@@ -233,6 +259,7 @@ pub fn read_twice<T: Ordered + Owned + Copy>(
   edit finder: Finder<T>,
   rows: [Row<T>],
   replay: [Row<T>],
+  changes: [Change],
 ) {
   // The same rows in any order are never rejected, so rereading them always makes progress.
   claim if is_permutation(replay, rows) { succeeds }
@@ -245,8 +272,8 @@ pub fn read_twice<T: Ordered + Owned + Copy>(
   }
 
   proof reordered_rows(replay, rows)
-  _ = read_all(edit finder, rows) catch _ { return }
-  _ = read_all(edit finder, replay)
+  _ = read_all(edit finder, rows, changes) catch _ { return }
+  _ = read_all(edit finder, replay, changes)
 }
 
 // Whether `replay` is `rows` in any order, but with another weight in one row.
@@ -264,6 +291,7 @@ pub fn misread_one_weight<T: Ordered + Owned + Copy>(
   edit finder: Finder<T>,
   rows: [Row<T>],
   replay: [Row<T>],
+  changes: [Change],
 ) {
   spec is_misread = old finder.count == rows.size
     and old finder.total_weight == copies_in(rows).size
@@ -275,7 +303,7 @@ pub fn misread_one_weight<T: Ordered + Owned + Copy>(
   claim if is_misread { identical(finder.progress, old finder.progress) }
 
   proof one_weight_changes_the_total(rows, replay)
-  _ = read_all(edit finder, replay)
+  _ = read_all(edit finder, replay, changes)
 }
 
 proof fn one_weight_changes_the_total<T: Owned>(rows: [Row<T>], replay: [Row<T>]) {

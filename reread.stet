@@ -118,6 +118,7 @@ pub type Finder<T: Ordered + Owned + Copy> {
   claim every known in @progress { @pass.watches(known) }
   claim @count is not none or @pass.summarizes_all()
   claim @pivots.size <= @ranks.size
+  claim @pass.fence_count() <= 3 * @ranks.size
   claim @checksum.is_of(@fingerprints)
   // Even a full pass leaves room for the bounds and pivots, and for the copies that a call makes.
   claim @pass.allowance() + 9 * max(@ranks.size, 1) <= @memory_limit
@@ -188,6 +189,20 @@ pub fn Finder.new(ranks: [Rank], memory_limit: Int) -> Finder<T> fails SetupErro
 pub fn Finder.set_memory_limit(edit self, memory_limit: Int) fails SetupError {
   claim terminates
   claim never panics
+  spec needed = 32 * max(old @ranks.size, 1)
+  claim if memory_limit >= needed {
+    succeeds and @memory_limit == memory_limit
+  } else {
+    fails :too_little_memory(Shortfall { memory_limit, needed })
+  }
+
+  claim if fails or memory_limit == old @memory_limit { identical(self, old self) }
+
+  // Nothing is lost, from the earlier passes or from this one.
+  claim identical(self, Finder { ..old self, memory_limit: @memory_limit, pass: @pass })
+  claim identical(@fed(), (old self).fed())
+    and identical(@fed_fingerprints(), (old self).fed_fingerprints())
+    and @given_weight() == (old self).given_weight()
 
   check_memory(@ranks, memory_limit)
   if memory_limit == @memory_limit { return }
