@@ -1,5 +1,6 @@
 // Checks searches whose memory limit changes.
 import random
+import sim
 import ./helpers { Order, arranged }
 import ./reread { Finder, Outcome, Rank, Shortfall }
 
@@ -300,4 +301,22 @@ test "a limit that keeps changing takes about the passes that its lowest would" 
   }
 
   expect finder.progress == [:settled(9999)] and finder.passes <= steady.passes + 1
+}
+
+// Returns the bytes that a long pass asks the heap for, if its limit is `limit_at` each row.
+fn bytes_to_read(limit_at: fn(Int) -> Int) -> Int {
+  items = scattered(6000)
+  var finder = Finder<Int>.new([:low_median], limit_at(0))
+  sim.bytes_allocated(() => {
+    for at, item in items {
+      finder.set_memory_limit(limit_at(at))
+      finder.add(item)
+    }
+  })
+}
+
+test "a limit that's lowered a little at every item doesn't move the summary each time" {
+  steady = bytes_to_read(_ => 2000)
+  expect bytes_to_read(at => 2000 - at % 2) <= 2 * steady
+  expect bytes_to_read(at => 2000 - at / 4) <= 2 * steady
 }

@@ -121,12 +121,12 @@ fn Pass.fenced(take fences: List<T>, is_open: [Bool], memory: Int, seed: u64) ->
     }
   })
 
-  proof if open_count > 0 { equal_shares(stretches, is_open, memory / open_count) }
+  proof if open_count > 0 { within_shares(stretches, is_open, memory / open_count) }
   Pass { fence_counts: List.filled(fences.size, 0), fences, stretches, rng: random.new(seed) }
 }
 
-// Shares out `memory` among the summaries, as a new pass would. What's been fed still counts, but a
-// summary that no longer fits keeps less detail.
+// Shares out `memory` among the summaries, as a new pass would. What's been fed still counts. But a
+// summary that no longer fits keeps less detail, and one that has been full gets no more room.
 pub fn Pass.resize(edit self, memory: Int) {
   require 5 * @stretches.size <= memory <= Int.max_value() - @fences.size
   claim identical(self, Pass { ..old self, stretches: @stretches })
@@ -140,7 +140,7 @@ pub fn Pass.resize(edit self, memory: Int) {
   }
 
   spec is_open = (old @stretches).map(stretch => stretch is :open(_, _))
-  proof if open_count > 0 { equal_shares(@stretches, is_open, memory / open_count) }
+  proof if open_count > 0 { within_shares(@stretches, is_open, memory / open_count) }
 }
 
 // Returns each summary's capacity. One item of an open stretch's share is for its sample.

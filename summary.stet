@@ -58,15 +58,21 @@ pub inline fn Summary.add(edit self, item: T, weight: Weight) {
   @weight += weight
 }
 
-// Changes the capacity. Marks are only dropped if what's held doesn't fit in the new one.
-pub fn Summary.resize(edit self, capacity: Capacity) {
-  claim identical(@items(), (old self).items()) and @capacity == capacity
+// Keeps to `most` items from now on, and frees the rest. That's the new capacity if every item is
+// still in the batch, and fits. Marks are only dropped if what's held doesn't fit in the new one.
+pub fn Summary.resize(edit self, most: Capacity) {
+  claim identical(@items(), (old self).items()) and @capacity <= most
 
-  if @held() > capacity { @compact(capacity) }
-
-  // However few the marks are, their list has room for the whole of the last merge.
-  if capacity < @capacity { @marks.shrink_to_fit() }
-  @capacity = capacity
+  if @marks.is_empty() and @held() <= most {
+    @capacity = most
+  } else if most < @capacity {
+    // Freeing the marks' spare room moves them all. So that it's rare however often the limit
+    // changes, the capacity falls by at least an eighth, and doesn't rise again.
+    capacity = min(most, @capacity - @capacity / 8)
+    if @held() > capacity { @compact(capacity) }
+    @marks.shrink_to_fit()
+    @capacity = capacity
+  }
 }
 
 // Returns the marks in ascending order. They're all exact if the items fit in the capacity, or if

@@ -81,8 +81,12 @@ test "the marks stay true, and the two ends exact, as the capacity changes" (
     }
 
     capacity = 4 + Int(spare) % 32
+    (before, is_unmerged) = (summary.capacity, summary.marks.is_empty())
+    fits = summary.held() <= capacity
     summary.resize(capacity)
-    expect summary.capacity == capacity and summary.held() <= capacity
+    expect summary.held() <= summary.capacity <= capacity
+    expect summary.capacity >= min(capacity, before - before / 8)
+    if is_unmerged and fits { expect summary.capacity == capacity }
   }
 
   marks = summary.into_marks()

@@ -144,19 +144,19 @@ proof fn stretch_counts<T: Ordered>(items: [T], fences: [T], at: Int) {
   }
 }
 
-proof fn equal_shares<T: Ordered + Owned + Copy>(
+proof fn within_shares<T: Ordered + Owned + Copy>(
   stretches: [Stretch<T>],
   is_open: [Bool],
   share: Int,
 ) {
   require stretches.size == is_open.size
   require every at, stretch in stretches {
-    stretch.allowance() == if is_open[at] { share } else { 0 }
+    stretch.allowance() <= if is_open[at] { share } else { 0 }
   }
 
-  claim stretches.sum(stretch => stretch.allowance()) == share * is_open.count(open => open)
+  claim stretches.sum(stretch => stretch.allowance()) <= share * is_open.count(open => open)
 
-  if stretches.size > 0 { equal_shares(stretches[1..], is_open[1..], share) }
+  if stretches.size > 0 { within_shares(stretches[1..], is_open[1..], share) }
 }
 
 proof fn stored_size<T: Ordered + Owned + Copy>(stretches: [Stretch<T>]) {
