@@ -19,7 +19,7 @@ if grep 'pub fn.*require' calls.txt; then exit 1; fi
 
 cat > src/main.stet <<'END'
 import fnv
-import me/reread { Finder, Fingerprint, Rank, Unordered, WeightError }
+import me/reread { Finder, Fingerprint, Rank, SetupError, Unordered, WeightError }
 
 data Invoice { cents: Int, payee: Text }
 Invoice is Ordered
@@ -72,6 +72,29 @@ fn is_caught<T: Ordered + Owned + Copy>(
   false
 }
 
+// Changes the limit before every item, so a change that's slow would never finish.
+fn median_changing<T: Ordered + Owned + Copy>(
+  count: Int,
+  limits: [Int; 2],
+  item_for: fn(Int) -> T,
+) -> T {
+  var finder = Finder<T>.new([:low_median], memory_limit: limits[0])
+  loop {
+    for row in 0..count {
+      finder.set_memory_limit(limits[row / 1000 % 2] - row % 2)
+      finder.add(item_for(row * 7919 % count))
+    }
+
+    if finder.end_pass() is :done(answers) { return answers[0] }
+  }
+}
+
+fn limit_after(memory_limit: Int) -> Text {
+  var finder = Finder<F64>.new([:low_median], memory_limit: 1000)
+  finder.set_memory_limit(memory_limit) catch SetupError(reason) { return "{reason}" }
+  "{finder.memory_limit}"
+}
+
 fn main() {
   // This has each number from 0 to 999 three times.
   numbers = List.filled_by(3000, i => i * 7919 % 1000)
@@ -95,6 +118,10 @@ fn main() {
   for rank in [Rank.smallest(0), :quantile(1, 0)] {
     Console.print(if rank.position(10) is some(at) { "{at}" } else { "no position" })
   }
+
+  Console.print("{median_changing(16_000_000, [1_000_000, 999_000], n => n)}")
+  Console.print(median_changing<Text>(10_000, [5000, 33], n => "row {n.zero_pad(4)}"))
+  for memory_limit in [32, 31] { Console.print(limit_after(memory_limit)) }
 }
 END
 
@@ -115,6 +142,10 @@ true
 true
 no position
 no position
+7999999
+row 4999
+32
+memory_limit is 31, and these ranks need 32
 END
 
 stet release
