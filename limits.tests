@@ -320,3 +320,28 @@ test "a limit that's lowered a little at every item doesn't move the summary eac
   expect bytes_to_read(at => 2000 - at % 2) <= 2 * steady
   expect bytes_to_read(at => 2000 - at / 4) <= 2 * steady
 }
+
+test "README.md's search makes room for its candidates, and takes two passes" {
+  set_time_limit(120s)
+  items = scattered(1_000_000)
+  var finder = Finder<Int>.new([:low_median], 32)
+  while read_pass(edit finder, items) is :read_again(known) {
+    if known[0] is :open(bracket) {
+      finder.set_memory_limit(min(2 * bracket.candidates + 32, 1_000_000))
+    }
+  }
+
+  expect finder.progress == [:settled(499_999)] and finder.passes == 2
+}
+
+test "twice a rank's candidates and 32 more is room enough to settle it" (
+  count: u16,
+  order: Order,
+) {
+  items = arranged(order, 1 + Int(count) % 5000)
+  var finder = Finder<Int>.new([:low_median], 32)
+  if read_pass(edit finder, items) is :read_again([:open(bracket)]) {
+    finder.set_memory_limit(2 * bracket.candidates + 32)
+    expect read_pass(edit finder, items) == :done([(items.size - 1) / 2])
+  }
+}
