@@ -54,6 +54,23 @@ pub spec fn full_sort<T: Exact + Ordered>(items: [T]) -> [T] {
   others[..at] + [last] + others[at..]
 }
 
+// Whether each answer is that of a full sort, and each bracket holds its answer and no more weight
+// than its candidates.
+pub spec fn agrees_with_sort<T: Ordered + Owned>(
+  known: [Progress<T>],
+  ranks: [Rank],
+  items: [T],
+) -> Bool {
+  in_order = full_sort(items)
+  known.size == ranks.size and every i, rank in ranks {
+    index_in(items, rank) is some(at) and match known[i] {
+      :settled(answer) => answer == in_order[at]
+      :open(b) =>
+        b.low < in_order[at] < b.high and items.count(item => b.low < item < b.high) <= b.candidates
+    }
+  }
+}
+
 // Generic code is only proved for the types that it's used with, so this uses every call with each.
 pub fn use_each_type(
   ranks: [Rank],
@@ -155,13 +172,12 @@ pub fn read_all<T: Ordered + Owned + Copy>(
   }
 
   claim if succeeds and result is :read_again(known) {
-    known.size == finder.ranks.size and every i, rank in finder.ranks {
-      index_in(items, rank) is some(at) and match known[i] {
-        :settled(answer) => answer == in_order[at]
-        :open(b) => b.low < in_order[at] < b.high
-          and items.count(item => b.low < item < b.high) <= b.candidates
-      }
-    }
+    agrees_with_sort(known, finder.ranks, items)
+  }
+
+  // No replay is accepted that makes what was shown before it untrue.
+  claim if succeeds and old finder.count is not none {
+    agrees_with_sort(old finder.progress, finder.ranks, items)
   }
 
   // A rank stays settled, and one that's still open has tighter bounds and fewer candidates.

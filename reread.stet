@@ -112,6 +112,10 @@ pub type Finder<T: Ordered + Owned + Copy> {
 }
   claim every rank in @ranks { rank.is_valid() }
   claim (@total_weight is none) == (@count is none)
+  claim if @total_weight is some(total) {
+    every rank in @ranks { rank.position(total) is not none }
+  }
+
   claim @pass.given_weight <= max_given_weight
   claim @progress.size == if @count is none { 0 } else { @ranks.size }
   claim @memory_limit >= min_memory_per_rank * max(@ranks.size, 1)
@@ -302,10 +306,10 @@ pub fn Finder.end_pass(edit self) -> Outcome<T> fails Rejection {
     none => succeeds == every rank in @ranks { rank.position(old @pass.weight) is not none }
     some(expected) => if fed_count != expected {
       fails :wrong_count(_)
-    } else if old @total_weight != items.size {
+    } else if old @total_weight != items.size or not are_true(old @progress, @ranks, items) {
       fails :items_changed
     } else if is_permutation(fingerprints, earlier_fingerprints) {
-      succeeds or not are_true(old @progress, @ranks, items)
+      succeeds
     }
   }
 
