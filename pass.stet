@@ -168,6 +168,27 @@ pub fn Pass.count(self) -> Size {
   count_up(@weight - @given_weight, @given_count)
 }
 
+// Returns the exact weight of the items that are strictly between two of the fences.
+pub fn Pass.weight_between(self, low: T, high: T) -> Int {
+  claim never panics
+  claim if low < high and @has_fence(low) and @has_fence(high) {
+    result == count_below(@items, high) - count_through(@items, low)
+  }
+
+  (first, last) = (place(@fences, low), place(@fences, high))
+  if first >= last { return 0 }
+  var total = 0
+  for at in first + 1..last {
+    invariant total == count_before(@items, @fences, at) - count_before(@items, @fences, first + 1)
+
+    proof stretch_counts(@items, @fences, at)
+    total += @stretches[at].weight() + @fence_counts[at]
+  }
+
+  proof stretch_counts(@items, @fences, last)
+  total + @stretches[last].weight()
+}
+
 // Returns how many items are in memory.
 pub fn Pass.held(self) -> Int {
   claim never panics
@@ -355,6 +376,8 @@ spec fn Stretch.stored(self) -> [T] {
 }
 
 pub spec fn Pass.fence_count(self) -> Int { @fences.size }
+
+pub spec fn Pass.has_fence(self, item: T) -> Bool { @fences.has(item) }
 
 // The most items that the pass can ever hold.
 pub spec fn Pass.allowance(self) -> Int {

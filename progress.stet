@@ -127,6 +127,28 @@ pub proof fn pinned_rank_advances<T: Ordered + Owned + Copy>(
   }
 }
 
+// If what follows is true, the earlier progress can only be wrong about its candidates.
+pub proof fn earlier_still_holds<T: Ordered + Owned>(
+  now: Progress<T>,
+  earlier: Progress<T>,
+  items: [T],
+  position: Int,
+) {
+  claim if now.is_true_of(items, position) and now.follows(earlier) {
+    earlier.is_true_of(items, position)
+      or (earlier is :open(b)
+        and b.low < b.high
+        and count_below(items, b.high) - count_through(items, b.low) > b.candidates)
+  }
+
+  prove every a: T, b: T {
+    if a < b {
+      count_below(items, a) <= count_through(items, a) <= count_below(items, b)
+        and count_below(items, b) <= count_through(items, b)
+    }
+  }
+}
+
 pub proof fn stored_bounds<T: Owned>(known: [Progress<T>]) {
   spec size = known.flat_map(one => one.stored()).size
   claim size == known.sum(one => if one is :open(_) { 2 } else { 1 }) and size <= 2 * known.size

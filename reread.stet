@@ -14,7 +14,7 @@ pub module
 
 import ./checksum { Checksum, checksums_compare, differ_in_one }
 import ./pass { Pass, choose_pivots, count_up }
-import ./progress { locate, pinned_rank_advances, pins, stored_bounds }
+import ./progress { earlier_still_holds, locate, pinned_rank_advances, pins, stored_bounds }
 import ./ranks
 import ./weights { copies_of }
 
@@ -407,32 +407,48 @@ fn advance<T: Ordered + Owned + Copy>(
 ) -> List<Progress<T>> fails Rejection {
   require earlier.size == ranks.size or (earlier.is_empty() and ended.summarizes_all())
   claim never panics
-  claim if are_true(earlier, ranks, old ended.items)
-      and every known in earlier { (old ended).watches(known) } {
-    succeeds
+  spec has_ranks = every rank in ranks { rank.position(old ended.weight) is not none }
+  claim if earlier.size == ranks.size and every known in earlier { (old ended).watches(known) } {
+    succeeds == are_true(earlier, ranks, old ended.items)
   }
 
-  claim if earlier.is_empty() {
-    succeeds == every rank in ranks { rank.position(old ended.weight) is not none }
-  }
+  claim if earlier.is_empty() { succeeds == has_ranks }
+  claim if fails and has_ranks { fails :items_changed }
 
   claim if succeeds { are_true(result, ranks, old ended.items) }
   claim if succeeds {
     every i, before in earlier { result[i].follows(before) }
   }
 
+  // A rank that's still inside its bracket says nothing of how much else is.
+  if earlier.any(
+    known => known is :open(b) and ended.weight_between(b.low, b.high) > b.candidates
+  ) {
+    fail :items_changed
+  }
+
   count = ended.weight  // Ranks are taken among the copies.
+  spec whole = ended
   spec items = ended.items
   spec is_first = ended.summarizes_all()
   marks = ended.into_marks()
   var known = List<Progress<T>>()
   for i, rank in ranks {
+    invariant are_true(known, ranks[..i], items)
+    invariant if earlier.size == ranks.size and every before in earlier { whole.watches(before) } {
+      are_true(earlier[..i], ranks[..i], items)
+    }
+
     position = rank.position(count) else fail :too_few_items(MissingRank { rank, count })
     found = locate(marks, position)
     if earlier.get(i) is some(before) {
       // The same items would have put the rank in a stretch that has a summary, or on a fence.
       proof pinned_rank_advances(marks, position, items, before)
-      if not (found is some(now) and now.follows(before)) { fail :items_changed }
+      now = found else fail :items_changed
+      if not now.follows(before) { fail :items_changed }
+      prove if whole.watches(before) { before.is_true_of(items, position) } by {
+        earlier_still_holds(now, before, items, position)
+      }
     }
 
     // A first pass marks its least and greatest items exactly, so every rank is found.
