@@ -19,7 +19,7 @@ None.
 - The memory limit counts items, whatever they weigh.
 - The least memory is 32 items a rank. A changed limit needs as much, even for ranks that are settled.
 - Lowering the limit frees the bytes too, and not only the items.
-- A change before a pass's first item gives that pass just what the new limit would have. Partway through, a pass only uses extra room where it hasn't yet run out, and may give back up to an eighth more than a lower limit asks.
+- A change before a pass's first item gives that pass just what the new limit would have. Partway through, a pass only uses extra room where it hasn't yet run out, and may give back up to an eighth more than a lower limit asks. Once it has had to give back room that it had used, it takes no extra room for any rank.
 - A limit that's refused, or that the search already has, changes nothing.
 - The caller names the low or the high median.
 - An item given no weight weighs 1. A replay may give it the weight 1 instead, or the other way round.

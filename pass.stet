@@ -13,11 +13,12 @@
 
 part proofs/pass
 
+import hint
 import random
 import ./checksum { Checksum, Fingerprint, checksum_grows }
 import ./marks { Mark, are_in_sequence, count_below, count_through, spans }
 import ./progress { Progress, is_exact, pins }
-import ./summary { Summary }
+import ./summary { Capacity, Summary, least_capacity }
 import ./weights { copies_of }
 
 // A closed stretch only adds up its weight. An open one has a summary, and a sample.
@@ -35,6 +36,12 @@ pub type Pass<T: Ordered + Owned + Copy> {
   fences: List<T>,
   fence_counts: List<Size>,
   stretches: List<Stretch<T>>,
+  open_count: Size,
+  // Each summary's capacity grows to this as it fills. So a change that leaves it at `most_taken`
+  // or more needn't visit them.
+  capacity: Capacity,
+  most_taken: Capacity = least_capacity,  // No summary's capacity is more than this.
+  has_given_back: Bool = false,  // Whether a summary has had to give up room that it had taken.
   rng: random.Rng,
   pub readonly weight: Size = 0,
   // These two are only for the items that were given a weight, so the rest add to just one total.
@@ -52,6 +59,9 @@ pub type Pass<T: Ordered + Owned + Copy> {
   claim ascends(@fences)
   claim every at, fence in @fences { @fence_counts[at] == @items.count(item => item == fence) }
   claim every at, stretch in @stretches { stretch.has_seen(in_stretch(@items, @fences, at)) }
+  claim @open_count == @stretches.count(stretch => stretch is :open(_, _))
+  claim @most_taken <= @capacity and every stretch in @stretches { stretch.fits_in(@most_taken) }
+  claim if @has_given_back { @most_taken == @capacity }
   claim @allowance() <= Int.max_value()  // So held() can't overflow.
 
 // Starts a pass that summarizes everything, in a `memory` of that many items.
@@ -113,38 +123,57 @@ fn Pass.fenced(take fences: List<T>, is_open: [Bool], memory: Int, seed: u64) ->
   claim every at, stretch in result.stretches { (stretch is :open(_, _)) == is_open[at] }
 
   open_count = is_open.count(open => open)
+  capacity = capacity_for(memory, open_count)
   stretches = is_open.map(open => {
-    if open {
-      Stretch<T>.open(Summary.new(capacity_for(memory, open_count)), none)
-    } else {
-      :closed(0)
-    }
+    if open { Stretch<T>.open(Summary.new(least_capacity), none) } else { :closed(0) }
   })
 
-  proof if open_count > 0 { within_shares(stretches, is_open, memory / open_count) }
-  Pass { fence_counts: List.filled(fences.size, 0), fences, stretches, rng: random.new(seed) }
+  fence_counts = List.filled(fences.size, Size(0))
+  Pass { fences, fence_counts, stretches, open_count, capacity, rng: random.new(seed) }
 }
 
 // Shares out `memory` among the summaries, as a new pass would. What's been fed still counts. But a
-// summary that no longer fits keeps less detail, and one that has been full gets no more room.
+// summary that no longer fits keeps less detail, and one that has had to do that gets no more room.
 pub fn Pass.resize(edit self, memory: Int) {
   require 5 * @stretches.size <= memory <= Int.max_value() - @fences.size
-  claim identical(self, Pass { ..old self, stretches: @stretches })
+  claim identical(self, Pass {
+    ..old self,
+    stretches: @stretches,
+    capacity: @capacity,
+    most_taken: @most_taken,
+    has_given_back: @has_given_back,
+  })
+
   claim @allowance() <= memory + @fence_count()
   claim every known: Progress<T> { @watches(known) == (old self).watches(known) }
   claim @summarizes_all() == (old self).summarizes_all()
 
-  open_count = @stretches.count(stretch => stretch is :open(_, _))
-  for edit stretch in @stretches {
-    if edit stretch is :open(summary, _) { summary.resize(capacity_for(memory, open_count)) }
+  most = capacity_for(memory, @open_count)
+  if most >= @most_taken {
+    if not @has_given_back { @capacity = most }
+    return
   }
 
-  spec is_open = (old @stretches).map(stretch => stretch is :open(_, _))
-  proof if open_count > 0 { within_shares(@stretches, is_open, memory / open_count) }
+  // Giving room back visits every stretch, and moves the marks. So that it's rare however often the
+  // limit changes, the capacity falls by at least an eighth, and doesn't rise again.
+  capacity = min(most, @capacity - @capacity / 8)
+  for edit stretch in @stretches {
+    if edit stretch is :open(summary, _) { summary.shrink_to(capacity) }
+  }
+
+  @capacity = capacity
+  @most_taken = capacity
+  @has_given_back = true
 }
 
 // Returns each summary's capacity. One item of an open stretch's share is for its sample.
-fn capacity_for(memory: Int, open_count: Size) -> Int { memory / open_count - 1 }
+fn capacity_for(memory: Int, open_count: Size) -> Capacity {
+  require memory >= 5 * open_count
+  claim open_count * (result + 1) <= memory
+
+  if open_count == 0 { return least_capacity }  // There's no summary to use it.
+  memory / open_count - 1
+}
 
 // Returns how many of the fences are below `item`.
 fn place<T: Ordered>(fences: [T], item: T) -> Int {
@@ -194,12 +223,14 @@ pub fn Pass.held(self) -> Int {
   claim never panics
   claim result == @stored().size and result <= @allowance()
 
+  proof within_shares(@stretches, @capacity)
+  prove @stretches.sum(stretch => stretch.held()) == @stretches.sum(one => one.stored().size)
   @fences.size + @stretches.sum(stretch => stretch.held())
 }
 
 fn Stretch.held(self) -> Size {
   claim never panics
-  claim result == @stored().size and result <= @allowance()
+  claim result == @stored().size
 
   if self is :open(summary, sample) { summary.held() + Int(sample is not none) } else { 0 }
 }
@@ -257,6 +288,16 @@ pub inline fn Pass.add(
   match edit @stretches[at] {
     :closed(total) => total += weight
     :open(summary, sample) => {
+      if summary.is_full() {
+        if summary.can_grow() and summary.capacity < @capacity {
+          summary.grow()
+          @most_taken = max(@most_taken, summary.capacity)
+        } else {
+          hint.cold_path()
+          summary.make_room()
+        }
+      }
+
       summary.add(item, weight)
       if @rng.below(summary.weight) < weight { sample = item }
     }
@@ -366,6 +407,7 @@ pub spec fn Pass.stored(self) -> [T] {
   claim result.size <= @allowance()
 
   proof stored_size(@stretches)
+  proof within_shares(@stretches, @capacity)
 
   @fences + @stretches.flat_map(stretch => stretch.stored())
 }
@@ -380,9 +422,7 @@ pub spec fn Pass.fence_count(self) -> Int { @fences.size }
 pub spec fn Pass.has_fence(self, item: T) -> Bool { @fences.has(item) }
 
 // The most items that the pass can ever hold.
-pub spec fn Pass.allowance(self) -> Int {
-  @fences.size + @stretches.sum(stretch => stretch.allowance())
-}
+pub spec fn Pass.allowance(self) -> Int { @fences.size + @open_count * (@capacity + 1) }
 
 // Whether the pass has a fence on this answer, or on these bounds with summaries between them.
 pub spec fn Pass.watches(self, known: Progress<T>) -> Bool {

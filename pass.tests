@@ -44,4 +44,36 @@ test "a pivot splits a bracket, and is marked exactly" {
   expect marks.has(Mark { item: 40, earliest: 40, latest: 40, copies: 1 })
 }
 
+test "extra room goes to a bracket that hasn't run out, though another has" {
+  var pass = Pass.next([between(0, 101), between(150, 251)], [], 20, 1)
+  for item in 0..155 { pass.add(item) }
+  pass.resize(1000)
+  for item in 155..300 { pass.add(item) }
+  marks = pass.into_marks()
+  expect marks.count(mark => 0 < mark.item < 101) <= 9
+  expect marks.count(mark => 150 < mark.item < 251) == 100
+}
+
+test "less memory costs nothing while every summary still fits" {
+  var pass = Pass.next([between(0, 101), between(150, 251)], [], 1000, 1)
+  for at, item in arranged(each(Order.all), 300) {
+    pass.resize(2 * min(at + 13, 101))
+    pass.resize(1000)
+    pass.add(item)
+  }
+
+  expect pass.into_marks().size == 204
+}
+
+test "a pass gives back at most an eighth more than it's asked to" (steps: List<(List<u8>, u8)>) {
+  var pass = Pass.next([between(0, 101), between(150, 251)], [], 40, 1)
+  for (items, spare) in steps {
+    for item in items { pass.add(item) }
+    (before, most) = (pass.capacity, 12 + Int(spare) % 32)
+    pass.resize(2 * (most + 1))
+    expect min(most, before - before / 8) <= pass.capacity <= most
+    expect pass.held() <= 4 + 2 * (most + 1)
+  }
+}
+
 expect choose_pivots([between(1, 5), :settled(7), between(8, 12)], [1, 3, 7, 12]) == [3]

@@ -9,7 +9,9 @@ import ./marks { Mark, describes, gap, merge, reordered, spans }
 import ./weights { Weight, copies_of, paired, reordered_copies, written_out }
 
 // Half of this holds the least and the greatest item.
-pub type Capacity = Int where it >= 4
+pub const least_capacity = 4
+
+pub type Capacity = Int where it >= least_capacity
 
 // The limit on gaps grows in steps that double, so it can overshoot the widest gap by as much
 // again.
@@ -48,31 +50,43 @@ pub fn Summary.held(self) -> Int {
   @marks.size + @batch.size()
 }
 
+pub fn Summary.is_full(self) -> Bool { @held() >= @capacity }
+
+// One that's full has to grow or make room first.
 pub inline fn Summary.add(edit self, item: T, weight: Weight) {
-  require @weight <= Size.largest() - weight
+  require not @is_full(), @weight <= Size.largest() - weight
   claim identical(@items(), (old self).items() + copies_of(item, weight))
     and @capacity == old @capacity
 
-  if @held() >= @capacity { @compact(@capacity) }
   @batch.push(item, weight)
   @weight += weight
 }
 
-// Keeps to `most` items from now on, and frees the rest. That's the new capacity if every item is
-// still in the batch, and fits. Marks are only dropped if what's held doesn't fit in the new one.
-pub fn Summary.resize(edit self, most: Capacity) {
-  claim identical(@items(), (old self).items()) and @capacity <= most
+// Whether it has never had to make room, and so has every item as it came.
+pub fn Summary.can_grow(self) -> Bool { @marks.is_empty() }
 
-  if @marks.is_empty() and @held() <= most {
-    @capacity = most
-  } else if most < @capacity {
-    // Freeing the marks' spare room moves them all. So that it's rare however often the limit
-    // changes, the capacity falls by at least an eighth, and doesn't rise again.
-    capacity = min(most, @capacity - @capacity / 8)
-    if @held() > capacity { @compact(capacity) }
-    @marks.shrink_to_fit()
-    @capacity = capacity
-  }
+// Takes room for one more item.
+pub fn Summary.grow(edit self) {
+  claim identical(self, Summary { ..old self, capacity: old @capacity + 1 })
+
+  @capacity += 1
+}
+
+// Frees at least half of the capacity, by keeping less detail.
+pub fn Summary.make_room(edit self) {
+  claim identical(@items(), (old self).items()) and @capacity == old @capacity and not @is_full()
+
+  @compact(@capacity)
+}
+
+// Keeps to `most` items, and frees the rest. Marks are only dropped if what's held doesn't fit.
+pub fn Summary.shrink_to(edit self, most: Capacity) {
+  claim identical(@items(), (old self).items()) and @capacity == min(most, old @capacity)
+
+  if most >= @capacity { return }
+  if @held() > most { @compact(most) }
+  @marks.shrink_to_fit()
+  @capacity = most
 }
 
 // Returns the marks in ascending order. They're all exact if the items fit in the capacity, or if

@@ -1,5 +1,16 @@
 import ./helpers { Order, arranged, expect_true_marks }
 
+fn Summary.feed(edit self, item: T, weight: Weight) {
+  if @is_full() { @make_room() }
+  @add(item, weight)
+}
+
+// Changes the capacity as a pass would.
+fn Summary.resize(edit self, most: Capacity) {
+  @shrink_to(most)
+  while @can_grow() and @capacity < most { @grow() }
+}
+
 fn summarize(items: [Int], capacity: Capacity) -> List<Mark<Int>> {
   summarize_weighted(items.map(item => (item, 1)), capacity)
 }
@@ -7,7 +18,7 @@ fn summarize(items: [Int], capacity: Capacity) -> List<Mark<Int>> {
 fn summarize_weighted(pairs: [(Int, Int)], capacity: Capacity) -> List<Mark<Int>> {
   var summary = Summary<Int>.new(capacity)
   for (item, weight) in pairs {
-    summary.add(item, weight)
+    summary.feed(item, weight)
     expect summary.held() <= capacity
   }
 
@@ -76,7 +87,7 @@ test "the marks stay true, and the two ends exact, as the capacity changes" (
   for (bytes, spare) in steps {
     for (item, drawn) in bytes {
       weight = [1, 1, 1, 2, 30][drawn % 5]
-      summary.add(item, weight)
+      summary.feed(item, weight)
       copies.grow_by(weight, item)
     }
 
@@ -85,7 +96,7 @@ test "the marks stay true, and the two ends exact, as the capacity changes" (
     fits = summary.held() <= capacity
     summary.resize(capacity)
     expect summary.held() <= summary.capacity <= capacity
-    expect summary.capacity >= min(capacity, before - before / 8)
+    expect summary.capacity >= min(capacity, before)
     if is_unmerged and fits { expect summary.capacity == capacity }
   }
 
@@ -99,9 +110,9 @@ test "items that just fit a new capacity are all kept" {
   items = arranged(each(Order.all), 100)
   (capacity, early) = each((1000, 100), (1000, 60), (60, 60))
   var summary = Summary<Int>.new(capacity)
-  for item in items[..early] { summary.add(item, 1) }
+  for item in items[..early] { summary.feed(item, 1) }
   summary.resize(100)
-  for item in items[early..] { summary.add(item, 1) }
+  for item in items[early..] { summary.feed(item, 1) }
   marks = summary.into_marks()
   expect marks.size == 100 and marks.all(is_exact)
 }
@@ -112,7 +123,7 @@ test "the gaps stay small when the capacity is cut partway" {
   var summary = Summary<Int>.new(10_000)
   for at, item in arranged(order, 20_000) {
     if at == cut_at { summary.resize(400) }
-    summary.add(item, 1)
+    summary.feed(item, 1)
   }
 
   // These are the limits for a capacity that was 400 all along.

@@ -2,8 +2,8 @@
 
 part of pass
 
-spec fn Stretch.allowance(self) -> Int {
-  if self is :open(summary, _) { summary.capacity + 1 } else { 0 }
+spec fn Stretch.fits_in(self, room: Int) -> Bool {
+  self is not :open(summary, _) or summary.capacity <= room
 }
 
 spec fn ascends<T: Ordered>(fences: [T]) -> Bool {
@@ -144,19 +144,13 @@ proof fn stretch_counts<T: Ordered>(items: [T], fences: [T], at: Int) {
   }
 }
 
-proof fn within_shares<T: Ordered + Owned + Copy>(
-  stretches: [Stretch<T>],
-  is_open: [Bool],
-  share: Int,
-) {
-  require stretches.size == is_open.size
-  require every at, stretch in stretches {
-    stretch.allowance() <= if is_open[at] { share } else { 0 }
-  }
+// A stretch's share is a summary's capacity, and one item more for its sample.
+proof fn within_shares<T: Ordered + Owned + Copy>(stretches: [Stretch<T>], capacity: Int) {
+  require every stretch in stretches { stretch.fits_in(capacity) }
+  claim stretches.sum(stretch => stretch.stored().size)
+    <= stretches.count(stretch => stretch is :open(_, _)) * (capacity + 1)
 
-  claim stretches.sum(stretch => stretch.allowance()) <= share * is_open.count(open => open)
-
-  if stretches.size > 0 { within_shares(stretches[1..], is_open[1..], share) }
+  if stretches.size > 0 { within_shares(stretches[1..], capacity) }
 }
 
 proof fn stored_size<T: Ordered + Owned + Copy>(stretches: [Stretch<T>]) {
