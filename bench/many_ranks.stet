@@ -2,8 +2,9 @@
 // Usage: many_ranks CALL COUNT
 import reread { Finder, Rank }
 
-// How the limit, which starts at 100,000, is set before each item.
-type Call = no_call | wobble | double | fall
+// The limit starts at 100,000. Three of these set it before each item, and `ask` calls held()
+// after.
+type Call = no_call | wobble | double | fall | ask
 
 fn main() -> u8 {
   [call_name, count_text] = Env.args() else return usage()
@@ -11,21 +12,22 @@ fn main() -> u8 {
   count = count_text.to_int() else return usage()
 
   ranks = List.filled_by(999, i => Rank.quantile(i + 1, 1000))
-  var finder = Finder<Int>.new(ranks, memory_limit: 100_000)
+  var finder = Finder<Int>.new(ranks, memory_limit: 100_000), most_held = 0
   loop {
     for row in 0..count {
       match call {
-        :no_call => {}
+        :no_call | :ask => {}
         :wobble => finder.set_memory_limit(100_000 + row % 2)
         :double => finder.set_memory_limit(100_000 + 100_000 * (row % 2))
         :fall => finder.set_memory_limit(100_000 + count - 1 - row)
       }
 
       finder.add(row * 7919 % count)
+      if call is :ask { most_held = max(most_held, finder.held()) }
     }
 
     if finder.end_pass() is :done(answers) {
-      Console.print("{finder.passes} passes")
+      Console.print("{finder.passes} passes{if call is :ask { ", {most_held} held" } else { "" }}")
       for answer in answers { Console.print("{answer}") }
       return 0
     }
@@ -33,6 +35,6 @@ fn main() -> u8 {
 }
 
 fn usage() -> u8 {
-  Log.line("usage: many_ranks no_call|wobble|double|fall COUNT")
+  Log.line("usage: many_ranks no_call|wobble|double|fall|ask COUNT")
   2
 }

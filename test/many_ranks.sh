@@ -15,3 +15,4 @@ check() {
 
 for call in no_call wobble double fall; do check $call 4000000 '[123] passes'; done
 check wobble 16000000 '[123] passes'
+check ask 16000000 '3 passes, 88012 held'
