@@ -55,3 +55,12 @@ test "any change of the limit at every item is cheap, however many ranks there a
     finder.set_memory_limit(32 * rank_count + step * steps_up[row])
   })
 }
+
+test "all that can be asked of a finder is cheap at every item, however many ranks there are" {
+  rank_count = each(1, 1000)
+  check_time(rank_count, each(Order.all), (edit finder, _row) => {
+    expect finder.held() <= finder.memory_limit and finder.ranks.size == rank_count
+    expect finder.count == finder.total_weight
+    expect finder.progress.is_empty() == (finder.passes == 0)
+  })
+}
