@@ -13,7 +13,8 @@ None.
 8. A replay of the right length in which just one weight differs is always rejected, and costs me nothing that earlier passes found.
 9. Changing the limit costs me nothing that earlier passes found, and none of the items that this pass has had.
 10. A replay is never accepted if the progress that I have is untrue of it, and its rejection costs me nothing that earlier passes found.
-11. All of that holds for any ordered type of item, with or without weights, and every call that I can reach comes back without a panic.
+11. The number of items that I'm told are held is exact, and never over my limit, even just after I lower it.
+12. All of that holds for any ordered type of item, with or without weights, and every call that I can reach comes back without a panic.
 
 ## Other rules
 - The memory limit counts items, whatever they weigh.

@@ -36,6 +36,7 @@ pub type Pass<T: Ordered + Owned + Copy> {
   fences: List<T>,
   fence_counts: List<Size>,
   stretches: List<Stretch<T>>,
+  held_in_stretches: Int = 0,
   open_count: Size,
   // Each summary's capacity grows to this as it fills. So a change that leaves it at `most_taken`
   // or more needn't visit them.
@@ -59,10 +60,11 @@ pub type Pass<T: Ordered + Owned + Copy> {
   claim ascends(@fences)
   claim every at, fence in @fences { @fence_counts[at] == @items.count(item => item == fence) }
   claim every at, stretch in @stretches { stretch.has_seen(in_stretch(@items, @fences, at)) }
+  claim @held_in_stretches == @stretches.sum(stretch => stretch.stored().size)
   claim @open_count == @stretches.count(stretch => stretch is :open(_, _))
   claim @most_taken <= @capacity and every stretch in @stretches { stretch.fits_in(@most_taken) }
   claim if @has_given_back { @most_taken == @capacity }
-  claim @allowance() <= Int.max_value()  // So held() can't overflow.
+  claim @allowance() <= Int.max_value() - 2  // So counting an item and its sample can't overflow.
 
 // Starts a pass that summarizes everything, in a `memory` of that many items.
 pub fn Pass.first(memory: Int) -> Pass<T> {
@@ -117,7 +119,7 @@ fn Pass.fenced(take fences: List<T>, is_open: [Bool], memory: Int, seed: u64) ->
   require every i in 1..fences.size { fences[i - 1] < fences[i] }
   require is_open.size == fences.size + 1
   require memory >= 5 * is_open.count(open => open)  // That's the least Capacity, and a sample.
-  require memory <= Int.max_value() - fences.size
+  require memory <= Int.max_value() - 2 - fences.size
   claim result.is_empty() and result.allowance() <= max(memory, 0) + old fences.size
   claim identical(result.fences, old fences) and result.stored().size == old fences.size
   claim every at, stretch in result.stretches { (stretch is :open(_, _)) == is_open[at] }
@@ -135,10 +137,11 @@ fn Pass.fenced(take fences: List<T>, is_open: [Bool], memory: Int, seed: u64) ->
 // Shares out `memory` among the summaries, as a new pass would. What's been fed still counts. But a
 // summary that no longer fits keeps less detail, and one that has had to do that gets no more room.
 pub fn Pass.resize(edit self, memory: Int) {
-  require 5 * @stretches.size <= memory <= Int.max_value() - @fences.size
+  require 5 * @stretches.size <= memory <= Int.max_value() - 2 - @fences.size
   claim identical(self, Pass {
     ..old self,
     stretches: @stretches,
+    held_in_stretches: @held_in_stretches,
     capacity: @capacity,
     most_taken: @most_taken,
     has_given_back: @has_given_back,
@@ -158,7 +161,9 @@ pub fn Pass.resize(edit self, memory: Int) {
   // limit changes, the capacity falls by at least an eighth, and doesn't rise again.
   capacity = min(most, @capacity - @capacity / 8)
   for edit stretch in @stretches {
-    if edit stretch is :open(summary, _) { summary.shrink_to(capacity) }
+    invariant @held_in_stretches == @stretches.sum(one => one.stored().size)
+
+    if edit stretch is :open(summary, _) { @held_in_stretches -= summary.shrink_to(capacity) }
   }
 
   @capacity = capacity
@@ -224,15 +229,7 @@ pub fn Pass.held(self) -> Int {
   claim result == @stored().size and result <= @allowance()
 
   proof within_shares(@stretches, @capacity)
-  prove @stretches.sum(stretch => stretch.held()) == @stretches.sum(one => one.stored().size)
-  @fences.size + @stretches.sum(stretch => stretch.held())
-}
-
-fn Stretch.held(self) -> Size {
-  claim never panics
-  claim result == @stored().size
-
-  if self is :open(summary, sample) { summary.held() + Int(sample is not none) } else { 0 }
+  @fences.size + @held_in_stretches
 }
 
 // This is the package's only panic. Counting that far takes years, even at a billion a second.
@@ -263,6 +260,7 @@ pub inline fn Pass.add(
   claim every known: Progress<T> { @watches(known) == (old self).watches(known) }
   claim @summarizes_all() == (old self).summarizes_all()
 
+  proof within_shares(@stretches, @capacity)
   weight = given_weight else 1
   @weight = count_up(@weight, weight)
   if given_weight is not none {
@@ -294,12 +292,16 @@ pub inline fn Pass.add(
           @most_taken = max(@most_taken, summary.capacity)
         } else {
           hint.cold_path()
-          summary.make_room()
+          @held_in_stretches -= summary.make_room()
         }
       }
 
       summary.add(item, weight)
-      if @rng.below(summary.weight) < weight { sample = item }
+      @held_in_stretches += 1
+      if @rng.below(summary.weight) < weight {
+        if sample is none { @held_in_stretches += 1 }
+        sample = item
+      }
     }
   }
 }
@@ -318,6 +320,7 @@ pub fn Pass.take_samples(edit self) -> List<T> {
     if edit stretch is :open(_, sample) and sample.take() is some(item) { samples.push(item) }
   }
 
+  @held_in_stretches -= samples.size
   samples
 }
 

@@ -100,6 +100,7 @@ pub type Finder<T: Ordered + Owned + Copy> {
   pub readonly memory_limit: Int,
   pass: Pass<T>,
   pivots: List<T> = [],
+  held_in_progress: Int = 0,            // How many bounds and answers `progress` has.
   checksum: Checksum = Checksum.new(),  // That of every pass that's been accepted.
   fingerprints: ProofOnly<List<Fingerprint?>> = proof_only([]),
   // How many passes have been accepted.
@@ -119,6 +120,7 @@ pub type Finder<T: Ordered + Owned + Copy> {
 
   claim @pass.given_weight <= max_given_weight
   claim @progress.size == if @count is none { 0 } else { @ranks.size }
+  claim @held_in_progress == @progress.sum(known => if known is :open(_) { 2 } else { 1 })
   claim @memory_limit >= min_memory_per_rank * max(@ranks.size, 1)
   claim every known in @progress { @pass.watches(known) }
   claim @count is not none or @pass.summarizes_all()
@@ -233,7 +235,7 @@ pub fn Finder.held(self) -> Int {
   claim result == @stored().size and result <= @memory_limit
 
   proof stored_bounds(@progress)
-  @pass.held() + @pivots.size + @progress.sum(known => if known is :open(_) { 2 } else { 1 })
+  @pass.held() + @pivots.size + @held_in_progress
 }
 
 // Feeds in the next item of this pass. Each pass may bring the items in a different order.
@@ -361,6 +363,7 @@ pub fn Finder.end_pass(edit self) -> Outcome<T> fails Rejection {
 
   samples = ended.take_samples()
   @progress = advance(@ranks, @progress, ended)
+  @held_in_progress = @progress.sum(known => if known is :open(_) { 2 } else { 1 })
 
   // Each rank has two bounds and a pivot. There's room for three more copies a rank, which are
   // first its new pivot, and then its fences in the next pass.

@@ -57,6 +57,7 @@ pub inline fn Summary.add(edit self, item: T, weight: Weight) {
   require not @is_full(), @weight <= Size.largest() - weight
   claim identical(@items(), (old self).items() + copies_of(item, weight))
     and @capacity == old @capacity
+  claim @held() == (old self).held() + 1
 
   @batch.push(item, weight)
   @weight += weight
@@ -72,21 +73,25 @@ pub fn Summary.grow(edit self) {
   @capacity += 1
 }
 
-// Frees at least half of the capacity, by keeping less detail.
-pub fn Summary.make_room(edit self) {
+// Frees at least half of the capacity, by keeping less detail. Returns how many items it dropped.
+pub fn Summary.make_room(edit self) -> Size {
   claim identical(@items(), (old self).items()) and @capacity == old @capacity and not @is_full()
+  claim result == (old self).held() - @held()
 
   @compact(@capacity)
 }
 
 // Keeps to `most` items, and frees the rest. Marks are only dropped if what's held doesn't fit.
-pub fn Summary.shrink_to(edit self, most: Capacity) {
+// Returns how many items it dropped.
+pub fn Summary.shrink_to(edit self, most: Capacity) -> Size {
   claim identical(@items(), (old self).items()) and @capacity == min(most, old @capacity)
+  claim result == (old self).held() - @held()
 
-  if most >= @capacity { return }
-  if @held() > most { @compact(most) }
+  if most >= @capacity { return 0 }
+  dropped = if @held() > most { @compact(most) } else { 0 }
   @marks.shrink_to_fit()
   @capacity = most
+  dropped
 }
 
 // Returns the marks in ascending order. They're all exact if the items fit in the capacity, or if
@@ -99,16 +104,20 @@ pub fn Summary.into_marks(take self) -> List<Mark<T>> {
   @marks
 }
 
-// Leaves only marks, and at most half of `capacity`.
-fn Summary.compact(edit self, capacity: Capacity) {
+// Leaves only marks, and at most half of `capacity`. Returns how many items it dropped.
+fn Summary.compact(edit self, capacity: Capacity) -> Size {
   claim identical(@items(), (old self).items()) and @capacity == old @capacity
   claim @marks.size <= capacity / 2 and @batch.size() == 0
+  claim result == (old self).held() - @held()
+
+  before = @held()
 
   // Gaps grow by about an item's weight a batch. But an item that outweighs them keeps its mark,
   // so the rest of its weight doesn't widen them.
   step = @batch.mean_weight(most: @max_gap + 1)
   @merge_batch()
   @thin(capacity, step)
+  before - @held()
 }
 
 fn Summary.merge_batch(edit self) {
@@ -132,7 +141,7 @@ fn Summary.merge_batch(edit self) {
 // If the limit on gaps has to grow, it tries `step` more first.
 fn Summary.thin(edit self, capacity: Capacity, take step: Int) {
   require 1 <= step <= @max_gap + 1
-  claim @marks.size <= capacity / 2
+  claim @marks.size <= capacity / 2 and @marks.size <= old @marks.size
   claim identical(self, Summary { ..old self, marks: @marks, max_gap: @max_gap })
 
   room = capacity / 2

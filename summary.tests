@@ -1,13 +1,13 @@
 import ./helpers { Order, arranged, expect_true_marks }
 
 fn Summary.feed(edit self, item: T, weight: Weight) {
-  if @is_full() { @make_room() }
+  if @is_full() { _ = @make_room() }
   @add(item, weight)
 }
 
 // Changes the capacity as a pass would.
 fn Summary.resize(edit self, most: Capacity) {
-  @shrink_to(most)
+  _ = @shrink_to(most)
   while @can_grow() and @capacity < most { @grow() }
 }
 
