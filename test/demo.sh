@@ -80,6 +80,26 @@ for line in '30 4 5' '30 4.5' 'ten 4' '30,4' '30\r4' '30 99999999999999999999' '
   check_line_is_refused "$line" "line 3 isn't a whole number"
 done
 
+# With the lines $1, the demo has to refuse line $2 for a space between thousands.
+check_thousands_are_refused() {
+  printf "$1" > tmp/bad.txt
+  status=0
+  tmp/demo tmp/bad.txt 1000 > tmp/demo.out 2> tmp/demo.err || status=$?
+  test "$status" -eq 1
+  test ! -s tmp/demo.out
+  grep -q "line $2 .*numbers can't have spaces between thousands" tmp/demo.err
+}
+
+check_thousands_are_refused '1 000\n2 500\n3 250\n' 1
+check_thousands_are_refused '2 500\n-3 050\n' 2
+
+printf '1 0\n2 500\n3  050\n4 0050\n5 05\n' > tmp/rows.txt
+tmp/demo tmp/rows.txt 1000 > tmp/demo.out
+test "$(answers)" = '2 2 4 '
+printf '1\t050\n' > tmp/rows.txt
+tmp/demo tmp/rows.txt 1000 > tmp/demo.out
+test "$(answers)" = '1 1 1 '
+
 # Prints each number under $1, with itself as its weight.
 amounts() {
   awk -v count="$1" 'BEGIN { for (row = 0; row < count; row++) print n = row * 7919 % count, n }'
@@ -97,6 +117,7 @@ check_change_is_reported 's/^17 17$/17 18/; s/^18 18$/18 17/' 'contradict the ea
 check_change_is_reported 's/^17 17$/17 18/' 'contradict the earlier passes'
 check_change_is_reported 's/^0 0$/1 0/' 'contradict the earlier passes'
 check_change_is_reported '3s/ / -/' 'line 3 is refused'
+check_change_is_reported 's/^17 17$/17 017/' 'spaces between thousands'
 
 run_on_changing_file 's/^1 1$/1/'
 test "$status" -eq 0
