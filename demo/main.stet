@@ -19,6 +19,18 @@ RefusedWeight is Shown {
   fn text(self) -> Text { "the weight on line {@line_number} is refused: {@reason}" }
 }
 
+data SpacedThousands { line_number: Int }
+
+SpacedThousands is Shown {
+  fn text(self) -> Text {
+    "line {@line_number} is refused: numbers can't have spaces between thousands"
+  }
+}
+
+// Whether a trimmed line of two numbers is like `1 050`. One like `2 500` could be meant as an item
+// and its weight, so it's let through.
+fn has_spaced_thousands(line: [u8]) -> Bool { line is [.., '0'..='9', ' ', '0', _, _] }
+
 // Returns the item and the weight of a trimmed line that has both.
 fn parse_weighted(line: [u8]) -> (Int, Int)? {
   end = try line.find_in(blanks)
@@ -39,6 +51,7 @@ fn feed_file(edit finder: Finder<Int>, path: Path) -> Bool {
     if text.to_int() is some(item) { return finder.add(item, fingerprint_of(item, 1)) }
 
     (item, weight) = parse_weighted(text) else fail NotANumber { line_number }
+    if has_spaced_thousands(text) { fail SpacedThousands { line_number } }
     has_weights = true
     finder.add_weighted(item, weight, fingerprint_of(item, weight)) catch WeightError(reason) {
       fail RefusedWeight { line_number, reason }
