@@ -153,6 +153,22 @@ test "an item of weight 0 is never an answer, and too few items goes by the weig
   expect read_rows(edit fifth, weighing([(8, 5)])) == :done([8])
 }
 
+// Returns the message that a pass of `rows` is rejected with.
+fn rejection_of(edit finder: Finder<Int>, rows: [Row<Int>]) -> Text {
+  _ = read_rows(edit finder, rows) catch e { return "{e}" }
+  "accepted"
+}
+
+test "too few items gives both their number and their weight, if those differ" {
+  var finder = Finder<Int>.new([:smallest(5)], 1000)
+  rows = weighing([(1, 3), (2, 1)])
+  expect read_rows(edit finder, rows) fails :too_few_items(MissingRank { count: 4, .. })
+  expect rejection_of(edit finder, rows)
+    == "a stream of 2 items with a total weight of 4 has no smallest(5)"
+  expect rejection_of(edit finder, [Row { item: 1, weight: none }, Row { item: 2, weight: none }])
+    == "a stream of 2 items has no smallest(5)"
+}
+
 test "the median by money of a million amounts takes a few passes" {
   set_time_limit(120s)
   var finder = Finder<Int>.new([:low_median], each(1000, 32))

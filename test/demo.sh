@@ -100,6 +100,16 @@ printf '1\t050\n' > tmp/rows.txt
 tmp/demo tmp/rows.txt 1000 > tmp/demo.out
 test "$(answers)" = '1 1 1 '
 
+# With the lines $1, the demo has to fail with the message $2.
+check_has_no_median() {
+  printf "$1" > tmp/bad.txt
+  if tmp/demo tmp/bad.txt 1000 > tmp/demo.out 2> tmp/demo.err; then exit 1; fi
+  grep -qF "$2" tmp/demo.err
+}
+
+check_has_no_median '1 0\n2 0\n' 'a stream of 2 items with a total weight of 0 has no low_median'
+check_has_no_median '' 'a stream of 0 items has no low_median'
+
 # Prints each number under $1, with itself as its weight.
 amounts() {
   awk -v count="$1" 'BEGIN { for (row = 0; row < count; row++) print n = row * 7919 % count, n }'
