@@ -169,6 +169,21 @@ test "too few items gives both their number and their weight, if those differ" {
     == "a stream of 2 items has no smallest(5)"
 }
 
+test "every number of items in a rejection is how many were fed, whatever they weigh" (
+  weights: List<u8?>,
+) {
+  rows = weights.map(weight => Row { item: 7, weight: weight.map(drawn => Int(drawn) % 3) })
+  total = weight_where(rows, _ => true)
+  var finder = Finder<Int>.new([:largest(total + 1)], 32)
+  weighing_text = if total == rows.size { "" } else { " with a total weight of {total}" }
+  expect rejection_of(edit finder, rows)
+    == "a stream of {rows.size} items{weighing_text} has no largest({total + 1})"
+
+  expect rejection_of(edit finder, rows + weighing([(7, 5)])) == "accepted"
+  expect rejection_of(edit finder, rows)
+    == "this pass had {rows.size} items, but the first had {rows.size + 1}"
+}
+
 test "the median by money of a million amounts takes a few passes" {
   set_time_limit(120s)
   var finder = Finder<Int>.new([:low_median], each(1000, 32))
