@@ -1,6 +1,6 @@
 # Notes
 ## Open questions about the spec
-None.
+- **Is it all right that a pattern of `MissingRank` now needs a `..`?** The ticket wants `:too_few_items` to give the number of items as well as the weight, and wants programs that build to go on building. Both can't quite hold: a message is made from the rejection alone, and a Stet pattern has to name every field or end in `..`. I added the field `item_count`. Code that reads the fields or builds a `MissingRank` still builds. A pattern such as `MissingRank { rank, count }` has to become `MissingRank { rank, count, .. }`, and the compiler points to it.
 
 ## Rules that must always hold
 1. An answer equals the item that a full sort would put at that rank, if each item were written out as many times as it weighs, however many duplicates there are and however often the limit changes.

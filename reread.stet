@@ -60,7 +60,9 @@ pub type Rejection =
   | items_changed  // The count is right, but the items, weights or fingerprints aren't.
 
 pub data CountMismatch { expected: Size, found: Size }
-pub data MissingRank { rank: Rank, count: Size }  // `count` is the pass's total weight.
+
+// `count` is the pass's total weight. `item_count` is how many items it had, if that differs.
+pub data MissingRank { rank: Rank, count: Size, item_count: Size? = none }
 
 SetupError is Shown {
   fn text(self) -> Text {
@@ -87,7 +89,10 @@ WeightError is Shown {
 Rejection is Shown {
   fn text(self) -> Text {
     match self {
-      :too_few_items(missing) => "a stream of {missing.count} items has no {missing.rank}"
+      :too_few_items(m) => match m.item_count {
+        none => "a stream of {m.count} items has no {m.rank}"
+        some(items) => "a stream of {items} items with a total weight of {m.count} has no {m.rank}"
+      }
       :wrong_count(c) => "this pass had {c.found} items, but the first had {c.expected}"
       :items_changed => "this pass's items contradict the earlier passes"
     }
@@ -362,7 +367,7 @@ pub fn Finder.end_pass(edit self) -> Outcome<T> fails Rejection {
   if @count is not none and ended_checksum != @checksum { fail :items_changed }
 
   samples = ended.take_samples()
-  @progress = advance(@ranks, @progress, ended)
+  @progress = advance(@ranks, @progress, ended, fed_count: count)
   @held_in_progress = @progress.sum(known => if known is :open(_) { 2 } else { 1 })
 
   // Each rank has two bounds and a pivot. There's room for three more copies a rank, which are
@@ -409,6 +414,7 @@ fn advance<T: Ordered + Owned + Copy>(
   ranks: [Rank],
   earlier: [Progress<T>],
   take ended: Pass<T>,
+  fed_count: Size,
 ) -> List<Progress<T>> fails Rejection {
   require earlier.size == ranks.size or (earlier.is_empty() and ended.summarizes_all())
   claim never panics
@@ -433,6 +439,7 @@ fn advance<T: Ordered + Owned + Copy>(
   }
 
   count = ended.weight  // Ranks are taken among the copies.
+  item_count: Size? = if fed_count == count { none } else { fed_count }
   spec whole = ended
   spec items = ended.items
   spec is_first = ended.summarizes_all()
@@ -444,7 +451,8 @@ fn advance<T: Ordered + Owned + Copy>(
       are_true(earlier[..i], ranks[..i], items)
     }
 
-    position = rank.position(count) else fail :too_few_items(MissingRank { rank, count })
+    position =
+      rank.position(count) else fail :too_few_items(MissingRank { rank, count, item_count })
     found = locate(marks, position)
     if earlier.get(i) is some(before) {
       // The same items would have put the rank in a stretch that has a summary, or on a fence.

@@ -168,8 +168,18 @@ expect find([1, 2], [], 32) == []
 
 test "a rank that the stream is too short for is rejected, and the count stays open" {
   var finder = Finder<Int>.new([:smallest(3)], 32)
-  expect finder.end_pass() fails :too_few_items(MissingRank { rank: :smallest(3), count: 0 })
-  expect finder.read([1, 2]) fails :too_few_items(MissingRank { rank: :smallest(3), count: 2 })
+  expect finder.end_pass() fails :too_few_items(MissingRank {
+    rank: :smallest(3),
+    count: 0,
+    item_count: none,
+  })
+
+  expect finder.read([1, 2]) fails :too_few_items(MissingRank {
+    rank: :smallest(3),
+    count: 2,
+    item_count: none,
+  })
+
   expect finder.read([9, 8, 7]) == :done([9])
 }
 

@@ -137,6 +137,7 @@ test "an item of weight 0 is never an answer, and too few items goes by the weig
   expect read_rows(edit finder, weighing([(1, 0), (9, 0)])) fails :too_few_items(MissingRank {
     rank: :smallest(1),
     count: 0,
+    item_count: 2,
   })
 
   expect finder.count is none and finder.total_weight is none
@@ -148,6 +149,7 @@ test "an item of weight 0 is never an answer, and too few items goes by the weig
   expect read_rows(edit fifth, rows) fails :too_few_items(MissingRank {
     rank: :smallest(5),
     count: 4,
+    item_count: none,
   })
 
   expect read_rows(edit fifth, weighing([(8, 5)])) == :done([8])

@@ -19,7 +19,7 @@ if grep 'pub fn.*require' calls.txt; then exit 1; fi
 
 cat > src/main.stet <<'END'
 import fnv
-import me/reread { Finder, Fingerprint, Rank, SetupError, Unordered, WeightError }
+import me/reread { Finder, Fingerprint, MissingRank, Rank, SetupError, Unordered, WeightError }
 
 data Invoice { cents: Int, payee: Text }
 Invoice is Ordered
@@ -95,6 +95,14 @@ fn limit_after(memory_limit: Int) -> Text {
   "{finder.memory_limit}"
 }
 
+// A program can build a MissingRank from its rank and count alone, and compare it.
+fn is_reported_missing(rank: Rank) -> Bool {
+  var finder = Finder<Int>.new([rank], memory_limit: 32)
+  finder.add(1)
+  _ = finder.end_pass() catch :too_few_items(m) { return m == MissingRank { rank, count: 1 } }
+  false
+}
+
 fn main() {
   // This has each number from 0 to 999 three times.
   numbers = List.filled_by(3000, i => i * 7919 % 1000)
@@ -122,6 +130,7 @@ fn main() {
   Console.print("{median_changing(16_000_000, [1_000_000, 999_000], n => n)}")
   Console.print(median_changing<Text>(10_000, [5000, 33], n => "row {n.zero_pad(4)}"))
   for memory_limit in [32, 31] { Console.print(limit_after(memory_limit)) }
+  Console.print("{is_reported_missing(:smallest(2))}")
 }
 END
 
@@ -146,6 +155,7 @@ no position
 row 4999
 32
 memory_limit is 31, and these ranks need 32
+true
 END
 
 stet release
