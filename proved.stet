@@ -146,7 +146,11 @@ pub fn search<T: Ordered + Owned + Copy>(
     invariant identical(finder.accepted_fingerprints(), fingerprints_in(rows))
     decreases work_left(finder.progress)
 
+    spec before = finder.progress
     if read_all(edit finder, rows, changes) is :done(answers) { return answers }
+
+    // No rank's candidates grew, and those of one that's still open fell.
+    proof less_work_is_left(before, finder.progress)
   }
 }
 
@@ -154,6 +158,16 @@ spec fn work_left<T: Owned>(known: [Progress<T>]) -> Int {
   claim result >= 0
 
   known.sum(one => if one is :open(bracket) { bracket.candidates + 1 } else { 0 })
+}
+
+proof fn less_work_is_left<T: Ordered + Owned>(before: [Progress<T>], now: [Progress<T>]) {
+  require now.size == before.size, every i, earlier in before { now[i].follows(earlier) }
+  claim work_left(now) <= work_left(before)
+  claim if now.any(one => one is :open(_)) { work_left(now) < work_left(before) }
+
+  if now.size > 0 {
+    less_work_is_left(before[..now.size - 1], now[..now.size - 1])
+  }
 }
 
 // Whatever the earlier passes were fed, one that's accepted agrees with a full sort of its items.
