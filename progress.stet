@@ -140,13 +140,6 @@ pub proof fn earlier_still_holds<T: Ordered + Owned>(
         and b.low < b.high
         and count_below(items, b.high) - count_through(items, b.low) > b.candidates)
   }
-
-  prove every a: T, b: T {
-    if a < b {
-      count_below(items, a) <= count_through(items, a) <= count_below(items, b)
-        and count_below(items, b) <= count_through(items, b)
-    }
-  }
 }
 
 pub proof fn stored_bounds<T: Owned>(known: [Progress<T>]) {
