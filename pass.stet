@@ -36,7 +36,7 @@ pub type Pass<T: Ordered + Owned + Copy> {
   fences: List<T>,
   fence_counts: List<Size>,
   stretches: List<Stretch<T>>,
-  held_in_stretches: Int = 0,
+  held_in_stretches: Int = 0,  // The items in their summaries and samples.
   open_count: Size,
   // Each summary's capacity grows to this as it fills. So a change that leaves it at `most_taken`
   // or more needn't visit them.
