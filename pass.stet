@@ -13,7 +13,6 @@
 
 part proofs/pass
 
-import hint
 import random
 import ./checksum { Checksum, Fingerprint, checksum_grows }
 import ./marks { Mark, are_in_sequence, count_below, count_through, spans }
@@ -291,7 +290,6 @@ pub inline fn Pass.add(
           summary.grow()
           @most_taken = max(@most_taken, summary.capacity)
         } else {
-          hint.cold_path()
           @held_in_stretches -= summary.make_room()
         }
       }

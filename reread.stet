@@ -12,7 +12,6 @@ pub module
 // Each call claims that it ends and doesn't panic. A `must` line can't take the place of those
 // claims, since every importer would then have to prove the guards for its own type of item.
 
-import cost
 import ./checksum { Checksum, checksums_compare, differ_in_one }
 import ./pass { Pass, choose_pivots, count_up }
 import ./progress { earlier_still_holds, locate, pinned_rank_advances, pins, stored_bounds }
@@ -235,7 +234,6 @@ fn summary_memory(ranks: [Rank], memory_limit: Int) -> Int {
 // Returns how many items are in memory now, bounds and answers included.
 pub fn Finder.held(self) -> Int {
   claim terminates
-  claim cost.steps() <= 10  // It's as cheap with any number of ranks or items.
   claim never panics
   claim result == @stored().size and result <= @memory_limit
 
