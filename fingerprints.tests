@@ -1,9 +1,7 @@
 // Checks which passes are accepted when the items come with fingerprints.
 import random
-import ./helpers { arranged }
-import ./reread { CountMismatch, Finder, Fingerprint, Outcome, Unordered }
-
-data Row { item: Int, fingerprint: Fingerprint? }
+import ./helpers { Row, arranged, bare, feed, fingerprinted, read_pass, scattered, with_misreads }
+import ./reread { CountMismatch, Finder, Fingerprint, Unordered }
 
 // What happens to the rows in one pass. Each u8 chooses a row.
 type Reading =
@@ -16,13 +14,13 @@ type Reading =
   | restarted(u8)
 
 // Whether the passes have each fingerprint equally often.
-fn have_same_fingerprints(rows: [Row], others: [Row]) -> Bool {
+fn have_same_fingerprints(rows: [Row<Int>], others: [Row<Int>]) -> Bool {
   rows.filter_map(row => row.fingerprint).sorted()
     == others.filter_map(row => row.fingerprint).sorted()
 }
 
 // The items stay the same, so that only the fingerprints can give a change away.
-fn as_read(take rows: List<Row>, reading: Reading) -> List<Row> {
+fn as_read(take rows: List<Row<Int>>, reading: Reading) -> List<Row<Int>> {
   match reading {
     :faithful => {}
     :misread(at, other) => rows[at].fingerprint = other
@@ -54,7 +52,7 @@ test "a replay is accepted just when it has the first pass's fingerprints" (
   for reading in [Reading.faithful] + readings + [Reading.faithful] {
     var pass = as_read(rows, reading)
     rng.shuffle(edit pass)
-    for row in pass { finder.add(row.item, row.fingerprint) }
+    feed(edit finder, pass)
     if reading is :restarted(_) {
       finder.restart_pass()
     } else if pass.size != rows.size {
@@ -62,7 +60,7 @@ test "a replay is accepted just when it has the first pass's fingerprints" (
     } else if not have_same_fingerprints(pass, rows) {
       expect finder.end_pass() fails :items_changed
     } else {
-      for row in pass { plain.add(row.item) }
+      feed(edit plain, bare(pass.map(row => row.item)))
       expect finder.held() == plain.held()
       expect finder.end_pass() == plain.end_pass()
     }
@@ -72,69 +70,59 @@ test "a replay is accepted just when it has the first pass's fingerprints" (
   }
 }
 
-// Each number from 0 to 9,999.
-const scattered = List.filled_by(10_000, row => row * 7919 % 10_000)
+const numbers = scattered(10_000)
 
-// Returns `scattered` with the second of each pair in place of the first.
-fn scattered_with(changes: [(Int, Int)]) -> List<Int> {
-  scattered.map(item => changes.first_where(change => change.0 == item)?.1 else item)
-}
-
-// Each item is its own fingerprint.
-fn read_checked(edit finder: Finder<Int>, items: [Int]) -> Outcome<Int> {
-  for item in items { finder.add(item, fingerprint: item) }
-  finder.end_pass()
-}
-
-fn read_unchecked(edit finder: Finder<Int>, items: [Int]) -> Outcome<Int> {
-  for item in items { finder.add(item) }
-  finder.end_pass()
+fn misread_numbers(misreads: [(Int, Int)]) -> List<Row<Int>> {
+  fingerprinted(with_misreads(numbers, misreads))
 }
 
 test "one misread item is rejected, and nothing is lost" {
   var finder = Finder<Int>.new([:low_median], 1000)
-  :read_again(known) = read_checked(edit finder, scattered) else panic("it took one pass")
-  expect read_checked(edit finder, scattered_with([(17, 9017)])) fails :items_changed
+  :read_again(known) = read_pass(edit finder, fingerprinted(numbers)) else panic("it took one pass")
+  expect read_pass(edit finder, misread_numbers([(17, 9017)])) fails :items_changed
   expect finder.passes == 1 and finder.count == 10_000 and finder.progress == known
-  expect read_checked(edit finder, scattered) == :done([4999])
+  expect read_pass(edit finder, fingerprinted(numbers)) == :done([4999])
 }
 
 test "changes that cancel in a total are rejected, and another order isn't" {
   var finder = Finder<Int>.new([:low_median], 1000)
-  _ = read_checked(edit finder, scattered)
-  expect read_checked(edit finder, scattered_with([(17, 18), (9017, 9016)])) fails :items_changed
-  expect read_checked(edit finder, scattered_with([(16, 17), (18, 19)])) fails :items_changed
-  expect read_checked(edit finder, scattered.sorted().reversed()) == :done([4999])
+  _ = read_pass(edit finder, fingerprinted(numbers))
+  expect read_pass(edit finder, misread_numbers([(17, 18), (9017, 9016)])) fails :items_changed
+  expect read_pass(edit finder, misread_numbers([(16, 17), (18, 19)])) fails :items_changed
+  expect read_pass(edit finder, fingerprinted(numbers.sorted().reversed())) == :done([4999])
 }
 
 test "how often each fingerprint occurs is checked, even after the answers are in" {
   var finder = Finder<Int>.new([:low_median], 1000), plain = copy finder
-  expect read_checked(edit finder, [1, 1, 5, 8, 9]) == :done([5])
-  expect read_checked(edit finder, [2, 2, 5, 8, 9]) fails :items_changed
-  expect read_checked(edit finder, [1, 5, 5, 8, 9]) fails :items_changed
-  expect read_checked(edit finder, [9, 1, 8, 1, 5]) == :done([5])
+  expect read_pass(edit finder, fingerprinted([1, 1, 5, 8, 9])) == :done([5])
+  expect read_pass(edit finder, fingerprinted([2, 2, 5, 8, 9])) fails :items_changed
+  expect read_pass(edit finder, fingerprinted([1, 5, 5, 8, 9])) fails :items_changed
+  expect read_pass(edit finder, fingerprinted([9, 1, 8, 1, 5])) == :done([5])
 
   for items in [[1, 1, 5, 8, 9], [2, 2, 5, 8, 9], [1, 5, 5, 8, 9], [9, 1, 8, 1, 5]] {
-    expect read_unchecked(edit plain, items) == :done([5])
+    expect read_pass(edit plain, bare(items)) == :done([5])
   }
 }
 
 test "a wrong count is still reported as one, and a restart forgets the fingerprints" {
   var finder = Finder<Int>.new([:low_median], 1000)
-  _ = read_checked(edit finder, scattered)
-  expect read_checked(edit finder, scattered.filter(item => item != 17)) fails :wrong_count(
-    CountMismatch { expected: 10_000, found: 9999 }
-  )
-  for item in [1, 2, 3] { finder.add(item, fingerprint: item) }
+  _ = read_pass(edit finder, fingerprinted(numbers))
+  short = fingerprinted(numbers.filter(item => item != 17))
+  expect read_pass(edit finder, short) fails :wrong_count(CountMismatch {
+    expected: 10_000,
+    found: 9999,
+  })
+
+  feed(edit finder, fingerprinted([1, 2, 3]))
   finder.restart_pass()
-  expect read_checked(edit finder, scattered) == :done([4999])
+  expect read_pass(edit finder, fingerprinted(numbers)) == :done([4999])
 }
 
 test "a first pass that's rejected doesn't fix the fingerprints" {
   var finder = Finder<Int>.new([:smallest(3)], 1000)
-  expect read_checked(edit finder, [7, 8]) fails :too_few_items(_)
-  expect read_checked(edit finder, [1, 2, 3]) == :done([3])
-  expect read_checked(edit finder, [3, 2, 1]) == :done([3])
+  expect read_pass(edit finder, fingerprinted([7, 8])) fails :too_few_items(_)
+  expect read_pass(edit finder, fingerprinted([1, 2, 3])) == :done([3])
+  expect read_pass(edit finder, fingerprinted([3, 2, 1])) == :done([3])
 }
 
 test "a refused NaN's fingerprint doesn't count" {
@@ -154,15 +142,15 @@ test "a refused NaN's fingerprint doesn't count" {
 test "fingerprints can't be dropped or begun after the first pass" {
   items = each([0, 0, 0], [1, 2, 3])
   var checked = Finder<Int>.new([:low_median], 32), plain = copy checked
-  expect read_checked(edit checked, items) == read_unchecked(edit plain, items)
-  expect read_unchecked(edit checked, items) fails :items_changed
-  expect read_checked(edit plain, items) fails :items_changed
+  expect read_pass(edit checked, fingerprinted(items)) == read_pass(edit plain, bare(items))
+  expect read_pass(edit checked, bare(items)) fails :items_changed
+  expect read_pass(edit plain, fingerprinted(items)) fails :items_changed
 }
 
 test "the same fingerprints don't excuse items that contradict an answer" {
   var finder = Finder<Int>.new([:low_median], 32)
-  expect read_checked(edit finder, [1, 2, 3]) == :done([2])
+  expect read_pass(edit finder, fingerprinted([1, 2, 3])) == :done([2])
   for fingerprint in [1, 2, 3] { finder.add(9, fingerprint) }
   expect finder.end_pass() fails :items_changed
-  expect read_checked(edit finder, [3, 2, 1]) == :done([2])
+  expect read_pass(edit finder, fingerprinted([3, 2, 1])) == :done([2])
 }

@@ -1,60 +1,47 @@
 // Checks searches whose memory limit changes.
 import random
 import sim
-import ./helpers { Order, arranged }
-import ./reread { Finder, Outcome, Rank, Shortfall }
-
-// Each number from 0 to `count - 1`, once.
-fn scattered(count: Size) -> List<Int> { List.filled_by(count, row => row * 7919 % count) }
-
-fn read_pass(edit finder: Finder<Int>, items: [Int]) -> Outcome<Int> {
-  for item in items { finder.add(item) }
-  finder.end_pass()
-}
-
-fn read_until_done(edit finder: Finder<Int>, items: [Int]) -> List<Int> {
-  loop {
-    if read_pass(edit finder, items) is :done(answers) { return answers }
-  }
-}
+import ./helpers { Order, Row, amounts, arranged, bare, feed, fingerprinted }
+import ./helpers { read_pass, read_until_done, scattered }
+import ./reread { Finder, Rank, Shortfall }
 
 fn bounds(finder: Finder<Int>) -> (Int, Int)? {
   if finder.progress.first() is some(:open(bracket)) { (bracket.low, bracket.high) } else { none }
 }
 
 test "a limit that's raised between passes applies to the very next one" {
-  items = scattered(10_000)
+  rows = bare(scattered(10_000))
   var finder = Finder<Int>.new([:low_median], 32)
-  expect read_pass(edit finder, items) is :read_again(_) and bounds(finder) == (4623, 5674)
+  expect read_pass(edit finder, rows) is :read_again(_) and bounds(finder) == (4623, 5674)
 
   var unchanged = copy finder
   finder.set_memory_limit(100_000)
   expect finder.memory_limit == 100_000 and finder.progress == unchanged.progress
   expect finder.count == 10_000 and finder.total_weight == 10_000 and finder.passes == 1
-  expect read_pass(edit finder, items) == :done([4999])
-  expect read_until_done(edit unchanged, items) == [4999] and unchanged.passes == 5
+  expect read_pass(edit finder, rows) == :done([4999])
+  expect read_until_done(edit unchanged, rows) == [4999] and unchanged.passes == 5
 }
 
 test "a limit that's changed before anything is fed is as good as the first" {
-  items = scattered(10_000)
+  rows = bare(scattered(10_000))
   var raised = Finder<Int>.new([:low_median], 32)
   raised.set_memory_limit(100_000)
-  expect read_pass(edit raised, items) == :done([4999])
+  expect read_pass(edit raised, rows) == :done([4999])
 
   var lowered = Finder<Int>.new([:low_median], 100_000)
   lowered.set_memory_limit(32)
-  expect read_pass(edit lowered, items) is :read_again(_) and bounds(lowered) == (4623, 5674)
-  expect read_until_done(edit lowered, items) == [4999] and lowered.passes == 5
+  expect read_pass(edit lowered, rows) is :read_again(_) and bounds(lowered) == (4623, 5674)
+  expect read_until_done(edit lowered, rows) == [4999] and lowered.passes == 5
 }
 
 test "a limit that's lowered between passes keeps the bounds" {
   set_time_limit(120s)
-  items = scattered(1_000_000)
+  rows = bare(scattered(1_000_000))
   var finder = Finder<Int>.new([:low_median], 1000)
-  expect read_pass(edit finder, items) is :read_again(_) and bounds(finder) == (498_897, 502_404)
+  expect read_pass(edit finder, rows) is :read_again(_) and bounds(finder) == (498_897, 502_404)
   finder.set_memory_limit(32)
   expect bounds(finder) == (498_897, 502_404)
-  expect read_until_done(edit finder, items) == [499_999]
+  expect read_until_done(edit finder, rows) == [499_999]
 }
 
 test "a limit that's too low for the ranks is refused, with what's needed" {
@@ -70,13 +57,13 @@ test "a limit that's too low for the ranks is refused, with what's needed" {
 
   finder.set_memory_limit(96)
   expect finder.memory_limit == 96
-  expect read_until_done(edit finder, scattered(10_000)) == [4999, 5000, 9899]
+  expect read_until_done(edit finder, bare(scattered(10_000))) == [4999, 5000, 9899]
   expect finder.set_memory_limit(95) fails :too_little_memory(_)  // Settled ranks count too.
 }
 
 test "a search for no ranks needs a limit of 32" {
   var finder = Finder<Int>.new([], 1000)
-  for item in scattered(500) { finder.add(item) }
+  feed(edit finder, bare(scattered(500)))
   expect finder.set_memory_limit(31) fails :too_little_memory(Shortfall {
     memory_limit: 31,
     needed: 32,
@@ -87,46 +74,36 @@ test "a search for no ranks needs a limit of 32" {
 }
 
 test "the weights from before and after a change are in the same pass" {
-  items = scattered(10_000)
+  rows = amounts(scattered(10_000))
   var finder = Finder<Int>.new([:low_median], 32)
-  for item in items[..5000] { finder.add_weighted(item, item) }
+  feed(edit finder, rows[..5000])
   finder.set_memory_limit(100_000)
-  for item in items[5000..] { finder.add_weighted(item, item) }
-  _ = finder.end_pass()
+  _ = read_pass(edit finder, rows[5000..])
   expect finder.count == 10_000 and finder.total_weight == 49_995_000
-
-  for item in items { finder.add_weighted(item, item) }
-  expect finder.end_pass() == :done([7071])
-}
-
-fn read_checked(edit finder: Finder<Int>, items: [Int], fingerprint_of_17: Int) -> Outcome<Int> {
-  for item in items {
-    finder.add(item, if item == 17 { fingerprint_of_17 } else { item })
-  }
-
-  finder.end_pass()
+  expect read_pass(edit finder, rows) == :done([7071])
 }
 
 test "the first pass's fingerprints and count outlast a change" {
-  items = scattered(10_000)
+  rows = fingerprinted(scattered(10_000))
+  misread = rows.map(row => if row.item == 17 { Row { item: 17, fingerprint: 18 } } else { row })
   var finder = Finder<Int>.new([:low_median], 32)
-  _ = read_checked(edit finder, items, 17)
+  _ = read_pass(edit finder, rows)
   finder.set_memory_limit(100_000)
-  expect read_checked(edit finder, items, 18) fails :items_changed
-  expect read_checked(edit finder, items.filter(item => item != 17), 17) fails :wrong_count(_)
-  expect read_checked(edit finder, items, 17) == :done([4999]) and finder.passes == 2
+  expect read_pass(edit finder, misread) fails :items_changed
+  expect read_pass(edit finder, rows.filter(row => row.item != 17)) fails :wrong_count(_)
+  expect read_pass(edit finder, rows) == :done([4999]) and finder.passes == 2
 
   finder.set_memory_limit(32)
-  expect read_checked(edit finder, items, 17) == :done([4999])
-  expect read_checked(edit finder, items, 18) fails :items_changed
+  expect read_pass(edit finder, rows) == :done([4999])
+  expect read_pass(edit finder, misread) fails :items_changed
 }
 
 test "the same limit again, or one that's refused, changes nothing" {
-  items = scattered(10_000)
+  rows = bare(scattered(10_000))
   var finder = Finder<Int>.new([:low_median], 32), undisturbed = copy finder
   loop {
-    for at, item in items {
-      finder.add(item)
+    for at, row in rows {
+      finder.add(row.item)
       if at % 1000 == 999 {
         finder.set_memory_limit(32)
         expect finder.set_memory_limit(31) fails :too_little_memory(_)
@@ -134,7 +111,7 @@ test "the same limit again, or one that's refused, changes nothing" {
     }
 
     outcome = finder.end_pass()
-    expect outcome == read_pass(edit undisturbed, items)
+    expect outcome == read_pass(edit undisturbed, rows)
     if outcome is :done(_) { break }
   }
 
@@ -142,26 +119,21 @@ test "the same limit again, or one that's refused, changes nothing" {
 }
 
 test "a limit that's lowered partway through a pass holds at once" {
-  items = scattered(10_000)
+  rows = bare(scattered(10_000))
   cut_at = each(1, 5000, 10_000)
   var finder = Finder<Int>.new([:low_median], each(100_000, Int.max_value()))
-  for item in items[..cut_at] { finder.add(item) }
+  feed(edit finder, rows[..cut_at])
   finder.set_memory_limit(32)
-  for item in items[cut_at..] {
-    expect finder.held() <= 32
-    finder.add(item)
-  }
-
-  expect finder.held() <= 32
-  expect finder.end_pass() is :read_again(_) and finder.count == 10_000
-  expect read_until_done(edit finder, items) == [4999]
+  expect finder.memory_limit == 32 and finder.held() <= 32
+  expect read_pass(edit finder, rows[cut_at..]) is :read_again(_) and finder.count == 10_000
+  expect read_until_done(edit finder, rows) == [4999]
 }
 
 test "the pass after a restarted or rejected one has the extra room" {
-  items = scattered(10_000)
+  rows = bare(scattered(10_000))
   var finder = Finder<Int>.new([:low_median], 32)
-  _ = read_pass(edit finder, items)
-  for item in items[..9000] { finder.add(item) }
+  _ = read_pass(edit finder, rows)
+  feed(edit finder, rows[..9000])
   finder.set_memory_limit(100_000)
   if each(true, false) {
     finder.restart_pass()
@@ -169,44 +141,44 @@ test "the pass after a restarted or rejected one has the extra room" {
     expect finder.end_pass() fails :wrong_count(_)
   }
 
-  expect read_pass(edit finder, items) == :done([4999])
+  expect read_pass(edit finder, rows) == :done([4999])
 }
 
 test "a pass that has only had items of weight 0 keeps them" {
   var finder = Finder<Int>.new([:low_median], 100)
   finder.add_weighted(1, 0, fingerprint: 1)
   finder.set_memory_limit(each(32, 1000))
-  expect read_pass(edit finder, [5]) == :done([5]) and finder.count == 2
+  expect read_pass(edit finder, bare([5])) == :done([5]) and finder.count == 2
 
   finder.add_weighted(1, 0, fingerprint: 1)
-  expect read_pass(edit finder, [5]) == :done([5])
+  expect read_pass(edit finder, bare([5])) == :done([5])
 }
 
 test "a change before any pass gives it what it would have had, whatever came between" (
   limits: List<u16>,
   last: u8,
 ) {
-  items = scattered(2000)
+  rows = bare(scattered(2000))
   ranks: List<Rank> = [:low_median, :quantile(1, 10)]
   memory_limit = 64 + Int(last)
   var finder = Finder<Int>.new(ranks, 5000), plain = Finder<Int>.new(ranks, memory_limit)
   loop {
     for spare in limits { finder.set_memory_limit(64 + Int(spare)) }
     finder.set_memory_limit(memory_limit)
-    outcome = read_pass(edit finder, items)
-    expect outcome == read_pass(edit plain, items)
+    outcome = read_pass(edit finder, rows)
+    expect outcome == read_pass(edit plain, rows)
     if outcome is :done(_) { break }
   }
 }
 
 test "a change between passes gives the same pass as restarting after it" (spares: List<u8>) {
-  items = scattered(2000)
+  rows = bare(scattered(2000))
   var finder = Finder<Int>.new([:low_median, :quantile(1, 10)], 100)
   for spare in spares.first_items(4) {
     finder.set_memory_limit(64 + Int(spare))
     var restarted = copy finder
     restarted.restart_pass()
-    expect read_pass(edit finder, items) == read_pass(edit restarted, items)
+    expect read_pass(edit finder, rows) == read_pass(edit restarted, rows)
   }
 }
 
@@ -287,14 +259,14 @@ test "the limit can change for any ordered type of item" (seed: u16, order: Orde
 }
 
 test "a limit that keeps changing takes about the passes that its lowest would" {
-  items = arranged(each(Order.all), 20_000)
+  rows = bare(arranged(each(Order.all), 20_000))
   period = each(1, 7, 1000)
   var finder = Finder<Int>.new([:low_median], 100), steady = copy finder
-  expect read_until_done(edit steady, items) == [9999]
+  expect read_until_done(edit steady, rows) == [9999]
   loop {
-    for at, item in items {
+    for at, row in rows {
       finder.set_memory_limit(if at / period % 2 == 0 { 5000 } else { 100 })
-      finder.add(item)
+      finder.add(row.item)
     }
 
     if finder.end_pass() is :done(_) { break }
@@ -323,9 +295,9 @@ test "a limit that's lowered a little at every item doesn't move the summary eac
 
 test "README.md's search makes room for its candidates, and takes two passes" {
   set_time_limit(120s)
-  items = scattered(1_000_000)
+  rows = bare(scattered(1_000_000))
   var finder = Finder<Int>.new([:low_median], 32)
-  while read_pass(edit finder, items) is :read_again(known) {
+  while read_pass(edit finder, rows) is :read_again(known) {
     if known[0] is :open(bracket) {
       finder.set_memory_limit(min(2 * bracket.candidates + 32, 1_000_000))
     }
@@ -338,10 +310,10 @@ test "twice a rank's candidates and 32 more is room enough to settle it" (
   count: u16,
   order: Order,
 ) {
-  items = arranged(order, 1 + Int(count) % 5000)
+  rows = bare(arranged(order, 1 + Int(count) % 5000))
   var finder = Finder<Int>.new([:low_median], 32)
-  if read_pass(edit finder, items) is :read_again([:open(bracket)]) {
+  if read_pass(edit finder, rows) is :read_again([:open(bracket)]) {
     finder.set_memory_limit(2 * bracket.candidates + 32)
-    expect read_pass(edit finder, items) == :done([(items.size - 1) / 2])
+    expect read_pass(edit finder, rows) == :done([(rows.size - 1) / 2])
   }
 }

@@ -27,7 +27,7 @@ fn add_row<T: Ordered + Owned + Copy>(edit finder: Finder<T>, item: T, row: Int,
 }
 
 // The one `item` is reused, so the caller holds exactly one item throughout.
-fn feed(edit finder: Finder<Heavy>, edit item: Heavy, numbers: [Int], weights: Weights) {
+fn feed_heavy(edit finder: Finder<Heavy>, edit item: Heavy, numbers: [Int], weights: Weights) {
   for n in numbers {
     item[0] = n
     add_row(edit finder, item, n, weights)
@@ -48,7 +48,7 @@ test "held() counts every item that a finder really holds" {
   var finder = Finder<Heavy>.new(spread_ranks(2) + [:smallest(1)], 96), item = heavy_item()
   loop {
     for n in numbers {
-      feed(edit finder, edit item, [n], weights)
+      feed_heavy(edit finder, edit item, [n], weights)
       expect finder.held() == weighed_items(finder)
     }
 
@@ -65,7 +65,7 @@ test "held() counts every item that a finder really holds as its limit changes" 
   var finder = Finder<Heavy>.new(spread_ranks(2), 64), item = heavy_item()
   loop {
     for at, numbers in arranged(:shuffled, 600).chunks(100) {
-      feed(edit finder, edit item, numbers, weights)
+      feed_heavy(edit finder, edit item, numbers, weights)
       finder.set_memory_limit([150, 100, 64][at % 3])
       expect finder.held() == weighed_items(finder) and finder.held() <= finder.memory_limit
     }
@@ -104,14 +104,14 @@ pub fn search_heavy_items(rank_count: Size, memory_limit: Int, weights: Weights)
       numbers = arranged(order, count)
       var finder = Finder<Heavy>.new(spread_ranks(rank_count), memory_limit)
       loop {
-        feed(edit finder, edit item, numbers, weights)
+        feed_heavy(edit finder, edit item, numbers, weights)
         finder.restart_pass()
         if finder.passes > 0 {
-          feed(edit finder, edit item, numbers[1..], weights)
+          feed_heavy(edit finder, edit item, numbers[1..], weights)
           expect finder.end_pass() fails :wrong_count(_)
         }
 
-        feed(edit finder, edit item, numbers, weights)
+        feed_heavy(edit finder, edit item, numbers, weights)
         if finder.end_pass() is :done(_) { break }
       }
     }

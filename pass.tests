@@ -1,7 +1,4 @@
-import ./helpers { Order, arranged, expect_true_marks }
-import ./progress { Bracket }
-
-fn between(low: Int, high: Int) -> Progress<Int> { :open(Bracket { low, high, candidates: 0 }) }
+import ./helpers { Order, arranged, between, expect_true_marks }
 
 fn marks_after(take pass: Pass<Int>, items: [Int]) -> List<Mark<Int>> {
   for item in items { pass.add(item) }

@@ -1,16 +1,9 @@
 import random
-import ./helpers { Order, arranged }
-
-fn Finder.read(edit self, items: [T]) -> Outcome<T> {
-  for item in items { @add(item) }
-  @end_pass()
-}
+import ./helpers { Order, arranged, bare, feed, read_pass, read_until_done }
 
 fn find<T: Ordered + Owned + Copy>(items: [T], ranks: [Rank], memory_limit: Int) -> List<T> {
   var finder = Finder<T>.new(ranks, memory_limit)
-  loop {
-    if finder.read(items) is :done(answers) { return answers }
-  }
+  read_until_done(edit finder, bare(items))
 }
 
 // Finds the items at `positions`, and checks every pass against a full sort. Each pass reverses the
@@ -24,14 +17,11 @@ fn checked_search<T: Ordered + Owned + Copy>(
   var finder = Finder<T>.new(positions.map(at => Rank.smallest(at + 1)), memory_limit)
   var actual = List.filled(positions.size, items.size), reported = copy actual, passes = 0
   loop {
-    for item in items {
-      finder.add(item)
-      expect finder.held() <= memory_limit
-    }
-
+    outcome = read_pass(edit finder, bare(items))
+    expect finder.memory_limit == memory_limit
     passes += 1
     items.reverse()
-    match finder.end_pass() {
+    match outcome {
       :done(answers) => {
         expect answers == positions.map(at => in_order[at])
         return passes
@@ -92,7 +82,7 @@ test "a stream that's fifty times the memory takes at most three passes" {
 test "the least memory still halves a converging stream every pass or two" {
   items = arranged(:converging, 20_000)
   var finder = Finder<Int>.new([:low_median], min_memory_per_rank)
-  while finder.read(items) is :read_again(_) { expect finder.passes < 25 }
+  while read_pass(edit finder, bare(items)) is :read_again(_) { expect finder.passes < 25 }
   expect finder.progress == [:settled(9999)]
 }
 
@@ -174,13 +164,13 @@ test "a rank that the stream is too short for is rejected, and the count stays o
     item_count: none,
   })
 
-  expect finder.read([1, 2]) fails :too_few_items(MissingRank {
+  expect read_pass(edit finder, bare([1, 2])) fails :too_few_items(MissingRank {
     rank: :smallest(3),
     count: 2,
     item_count: none,
   })
 
-  expect finder.read([9, 8, 7]) == :done([9])
+  expect read_pass(edit finder, bare([9, 8, 7])) == :done([9])
 }
 
 test "a bad rank or too little memory is refused at the start" {
@@ -197,24 +187,28 @@ test "a replay with a different count is rejected, and nothing is lost" {
   bad = each(items[..0], items[1..], items + [7], items + items)
   var finder = Finder<Int>.new([:low_median, :smallest(1)], 64), undisturbed = copy finder
   loop {
-    outcome = finder.read(items)
-    expect outcome == undisturbed.read(items)
-    expect finder.read(bad) fails :wrong_count(CountMismatch { expected: 2000, found: bad.size })
+    outcome = read_pass(edit finder, bare(items))
+    expect outcome == read_pass(edit undisturbed, bare(items))
+    expect read_pass(edit finder, bare(bad)) fails :wrong_count(CountMismatch {
+      expected: 2000,
+      found: bad.size,
+    })
+
     expect finder.progress == undisturbed.progress and finder.count == 2000
     if outcome is :done(_) { break }
   }
 
-  expect finder.read(items) == :done([999, 0])
+  expect read_pass(edit finder, bare(items)) == :done([999, 0])
 }
 
 test "a restarted pass leaves no trace" {
   items = arranged(:shuffled, 2000)
   var finder = Finder<Int>.new([:low_median], 32), undisturbed = copy finder
   loop {
-    for item in items[..700] { finder.add(item) }
+    feed(edit finder, bare(items[..700]))
     finder.restart_pass()
-    outcome = finder.read(items)
-    expect outcome == undisturbed.read(items)
+    outcome = read_pass(edit finder, bare(items))
+    expect outcome == read_pass(edit undisturbed, bare(items))
     if outcome is :done(_) { break }
   }
 }
@@ -222,25 +216,25 @@ test "a restarted pass leaves no trace" {
 test "a replay that moves a rank out of its bracket is rejected, and nothing is lost" {
   items = arranged(:shuffled, 2000)
   var finder = Finder<Int>.new([:low_median], 100)
-  expect finder.read(items) is :read_again(_)
+  expect read_pass(edit finder, bare(items)) is :read_again(_)
   before = copy finder.progress
   shift = each(-5000, 5000)
-  expect finder.read(items.map(item => item + shift)) fails :items_changed
+  expect read_pass(edit finder, bare(items.map(item => item + shift))) fails :items_changed
   expect finder.progress == before
-  expect finder.read(items) == :done([999])
+  expect read_pass(edit finder, bare(items)) == :done([999])
 }
 
 test "a replay that changes a settled rank is rejected" {
   var finder = Finder<Int>.new([:low_median], 32)
-  expect finder.read([1, 2, 3]) == :done([2])
-  expect finder.read(each([1, 3, 3], [1, 1, 3])) fails :items_changed
+  expect read_pass(edit finder, bare([1, 2, 3])) == :done([2])
+  expect read_pass(edit finder, bare(each([1, 3, 3], [1, 1, 3]))) fails :items_changed
 }
 
 test "answers are exact for the last pass, even if items changed" (edits: List<(u8, u8)>) {
   var items = arranged(:shuffled, 256), finder = Finder<Int>.new([:smallest(9), :largest(99)], 64)
   for (at, value) in edits {
     items[at] = value
-    outcome = finder.read(items) catch :items_changed { continue }
+    outcome = read_pass(edit finder, bare(items)) catch :items_changed { continue }
     if outcome is :done(answers) { expect answers == [items.sorted()[8], items.sorted()[157]] }
   }
 }
@@ -248,7 +242,7 @@ test "answers are exact for the last pass, even if items changed" (edits: List<(
 test "a NaN is refused and isn't counted, but an infinity is an ordinary item" {
   var finder = Finder<F64>.new([:smallest(1), :low_median], 64)
   expect finder.add(0.0 / 0.0) fails Unordered {}
-  expect finder.read([0.0, -F64.infinity(), -0.0]) == :done([-F64.infinity(), 0.0])
+  expect read_pass(edit finder, bare([0.0, -F64.infinity(), -0.0])) == :done([-F64.infinity(), 0.0])
   expect finder.count == 3
 
   var pairs = Finder<(Int, F64)>.new([:low_median], 32)
@@ -265,7 +259,7 @@ test "NaNs that are refused in the middle of a search leave no trace" {
     }
 
     outcome = finder.end_pass()
-    expect outcome == undisturbed.read(items)
+    expect outcome == read_pass(edit undisturbed, bare(items))
     if outcome is :done(_) { break }
   }
 

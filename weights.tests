@@ -1,37 +1,8 @@
 // Checks searches whose items come with weights.
 import random
-import ./helpers { Order, arranged }
-import ./reread { CountMismatch, Finder, MissingRank, Outcome, Rank, Unordered }
-
-data Row<T: Owned> { item: T, weight: Int? }
-
-fn weighing(pairs: [(Int, Int)]) -> List<Row<Int>> {
-  pairs.map(((item, weight)) => Row { item, weight })
-}
-
-// Each number from 0 to `count - 1`, with itself as its weight.
-fn amounts(count: Size) -> List<Row<Int>> {
-  List.filled_by(count, row => Row { item: row * 7919 % count, weight: row * 7919 % count })
-}
-
-fn read_rows<T: Ordered + Owned + Copy>(edit finder: Finder<T>, rows: [Row<T>]) -> Outcome<T> {
-  for row in rows {
-    match row.weight {
-      some(weight) => finder.add_weighted(row.item, weight)
-      none => finder.add(row.item)
-    }
-
-    expect finder.held() <= finder.memory_limit
-  }
-
-  finder.end_pass()
-}
-
-fn read_until_done(edit finder: Finder<Int>, rows: [Row<Int>]) -> List<Int> {
-  loop {
-    if read_rows(edit finder, rows) is :done(answers) { return answers }
-  }
-}
+import ./helpers { Order, Row, amounts, arranged, bare, weighing }
+import ./helpers { read_pass, read_until_done, scattered }
+import ./reread { CountMismatch, Finder, MissingRank, Rank, Unordered }
 
 fn weight_where<T: Owned>(rows: [Row<T>], is_counted: fn(T) -> Bool) -> Int {
   rows.sum(row => if is_counted(row.item) { row.weight else 1 } else { 0 })
@@ -56,7 +27,7 @@ fn check_search<T: Ordered + Owned + Copy>(take rows: List<Row<T>>, positions: [
   var finder = Finder<T>.new(positions.map(at => Rank.smallest(at + 1)), 32 * positions.size)
   var reported = List.filled(positions.size, total)
   loop {
-    outcome = read_rows(edit finder, rows)
+    outcome = read_pass(edit finder, rows)
     expect finder.count == rows.size and finder.total_weight == total
     if outcome is :done(answers) {
       expect answers == expected
@@ -93,7 +64,7 @@ fn check_drawn_rows<T: Ordered + Owned + Copy>(seed: u16, size: u8, item_for: fn
     Row { item: item_for(rng.below(spread)), weight }
   })
 
-  rows.push(Row { item: item_for(0), weight: none })
+  rows.push(Row { item: item_for(0) })
 
   // The last copy of one item and the first of the next are where a slip by one would show.
   pivot = rows[rng.below(rows.size)].item
@@ -116,8 +87,8 @@ test "weights of 1 give the same bounds as no weights" {
   items = arranged(each(Order.all), 2000)
   var finder = Finder<Int>.new([:low_median], 32), plain = copy finder
   loop {
-    outcome = read_rows(edit finder, items.map(item => Row { item, weight: 1 }))
-    expect outcome == read_rows(edit plain, items.map(item => Row { item, weight: none }))
+    outcome = read_pass(edit finder, items.map(item => Row { item, weight: 1 }))
+    expect outcome == read_pass(edit plain, bare(items))
     if outcome is :done(_) { break }
   }
 }
@@ -128,13 +99,13 @@ test "every kind of rank is taken among the copies" {
   finder.add(30)
   expect finder.total_weight is none
   rows = weighing([(10, 2), (20, 0), (40, 2), (10, 1)])
-  expect read_rows(edit finder, rows) == :done([10, 30, 10, 30, 40])
+  expect read_pass(edit finder, rows) == :done([10, 30, 10, 30, 40])
   expect finder.count == 5 and finder.total_weight == 6
 }
 
 test "an item of weight 0 is never an answer, and too few items goes by the weight" {
   var finder = Finder<Int>.new([:smallest(1), :largest(1)], 1000)
-  expect read_rows(edit finder, weighing([(1, 0), (9, 0)])) fails :too_few_items(MissingRank {
+  expect read_pass(edit finder, weighing([(1, 0), (9, 0)])) fails :too_few_items(MissingRank {
     rank: :smallest(1),
     count: 0,
     item_count: 2,
@@ -142,33 +113,32 @@ test "an item of weight 0 is never an answer, and too few items goes by the weig
 
   expect finder.count is none and finder.total_weight is none
   rows = weighing([(1, 0), (5, 2), (7, 2), (9, 0)])
-  expect read_rows(edit finder, rows) == :done([5, 7])
+  expect read_pass(edit finder, rows) == :done([5, 7])
   expect finder.count == 4 and finder.total_weight == 4
 
   var fifth = Finder<Int>.new([:smallest(5)], 1000)
-  expect read_rows(edit fifth, rows) fails :too_few_items(MissingRank {
+  expect read_pass(edit fifth, rows) fails :too_few_items(MissingRank {
     rank: :smallest(5),
     count: 4,
     item_count: none,
   })
 
-  expect read_rows(edit fifth, weighing([(8, 5)])) == :done([8])
+  expect read_pass(edit fifth, weighing([(8, 5)])) == :done([8])
 }
 
 // Returns the message that a pass of `rows` is rejected with.
 fn rejection_of(edit finder: Finder<Int>, rows: [Row<Int>]) -> Text {
-  _ = read_rows(edit finder, rows) catch e { return "{e}" }
+  _ = read_pass(edit finder, rows) catch e { return "{e}" }
   "accepted"
 }
 
 test "too few items gives both their number and their weight, if those differ" {
   var finder = Finder<Int>.new([:smallest(5)], 1000)
   rows = weighing([(1, 3), (2, 1)])
-  expect read_rows(edit finder, rows) fails :too_few_items(MissingRank { count: 4, .. })
+  expect read_pass(edit finder, rows) fails :too_few_items(MissingRank { count: 4, .. })
   expect rejection_of(edit finder, rows)
     == "a stream of 2 items with a total weight of 4 has no smallest(5)"
-  expect rejection_of(edit finder, [Row { item: 1, weight: none }, Row { item: 2, weight: none }])
-    == "a stream of 2 items has no smallest(5)"
+  expect rejection_of(edit finder, bare([1, 2])) == "a stream of 2 items has no smallest(5)"
 }
 
 test "every number of items in a rejection is how many were fed, whatever they weigh" (
@@ -189,7 +159,7 @@ test "every number of items in a rejection is how many were fed, whatever they w
 test "the median by money of a million amounts takes a few passes" {
   set_time_limit(120s)
   var finder = Finder<Int>.new([:low_median], each(1000, 32))
-  expect read_until_done(edit finder, amounts(1_000_000)) == [707_106]
+  expect read_until_done(edit finder, amounts(scattered(1_000_000))) == [707_106]
   expect finder.count == 1_000_000 and finder.total_weight == 499_999_500_000
   expect finder.memory_limit == 32 or finder.passes <= 4
 }
@@ -228,13 +198,13 @@ test "the weights given in each pass may total 10^16, besides the items that hav
 }
 
 test "a replay with one other weight or count is rejected, and nothing is lost" {
-  rows = amounts(10_000)
+  rows = amounts(scattered(10_000))
   var finder = Finder<Int>.new([:low_median], 1000)
-  :read_again(known) = read_rows(edit finder, rows) else panic("it took one pass")
+  :read_again(known) = read_pass(edit finder, rows) else panic("it took one pass")
   misread = rows.map(row => if row.item == 17 { Row { item: 17, weight: 18 } } else { row })
-  expect read_rows(edit finder, misread) fails :items_changed
+  expect read_pass(edit finder, misread) fails :items_changed
   dropped = each(0, 17)  // Only one of these changes the total weight too.
-  expect read_rows(edit finder, rows.filter(row => row.item != dropped)) fails :wrong_count(
+  expect read_pass(edit finder, rows.filter(row => row.item != dropped)) fails :wrong_count(
     CountMismatch { expected: 10_000, found: 9999 }
   )
   expect finder.progress == known and finder.passes == 1
@@ -246,14 +216,14 @@ test "a replay with one other weight or count is rejected, and nothing is lost" 
 }
 
 test "one changed weight is rejected after every pass, even the last" (at: u8, other: u8?) {
-  rows = amounts(256)
+  rows = amounts(scattered(256))
   var misread = copy rows, finder = Finder<Int>.new([:low_median], 32), undisturbed = copy finder
   misread[at].weight = other.map(weight => Int(weight))
   is_changed = (misread[at].weight else 1) != rows[at].weight
   loop {
-    outcome = read_rows(edit finder, rows)
-    expect outcome == read_rows(edit undisturbed, rows)
-    if is_changed { expect read_rows(edit finder, misread) fails :items_changed }
+    outcome = read_pass(edit finder, rows)
+    expect outcome == read_pass(edit undisturbed, rows)
+    if is_changed { expect read_pass(edit finder, misread) fails :items_changed }
     expect finder.progress == undisturbed.progress and finder.total_weight == 32_640
     if outcome is :done(_) { break }
   }
@@ -261,8 +231,8 @@ test "one changed weight is rejected after every pass, even the last" (at: u8, o
 
 test "a replay that's too light for its rank has changed" {
   var finder = Finder<Int>.new([:smallest(5)], 32)
-  expect read_rows(edit finder, weighing([(8, 5)])) == :done([8])
-  expect read_rows(edit finder, weighing([(8, each(0, 4))])) fails :items_changed
+  expect read_pass(edit finder, weighing([(8, 5)])) == :done([8])
+  expect read_pass(edit finder, weighing([(8, each(0, 4))])) fails :items_changed
 }
 
 test "the weight of a rejected or restarted pass doesn't count toward the next one's limit" {
@@ -270,28 +240,27 @@ test "the weight of a rejected or restarted pass doesn't count toward the next o
   rows = weighing([(7, 10_000_000_000_000_000)])
   finder.add_weighted(1, 10_000_000_000_000_000)
   finder.restart_pass()
-  expect read_rows(edit finder, rows) == :done([7])
-  expect read_rows(edit finder, rows + weighing([(8, 0)])) fails :wrong_count(_)
-  expect read_rows(edit finder, rows) == :done([7])
+  expect read_pass(edit finder, rows) == :done([7])
+  expect read_pass(edit finder, rows + weighing([(8, 0)])) fails :wrong_count(_)
+  expect read_pass(edit finder, rows) == :done([7])
 }
 
 // Each triple is an item, its weight and its fingerprint.
-fn read_checked(edit finder: Finder<Int>, triples: [(Int, Int, Int)]) -> Outcome<Int> {
-  for (item, weight, fingerprint) in triples { finder.add_weighted(item, weight, fingerprint) }
-  finder.end_pass()
+fn rows_of(triples: [(Int, Int, Int)]) -> List<Row<Int>> {
+  triples.map(((item, weight, fingerprint)) => Row { item, weight, fingerprint: i128(fingerprint) })
 }
 
 test "a fingerprint counts once, whatever its item weighs" {
   var finder = Finder<Int>.new([:low_median], 1000)
-  expect read_checked(edit finder, [(1, 0, 10), (5, 3, 11), (9, 1, 12)]) == :done([5])
-  expect read_checked(edit finder, [(1, 0, 13), (5, 3, 11), (9, 1, 12)]) fails :items_changed
+  expect read_pass(edit finder, rows_of([(1, 0, 10), (5, 3, 11), (9, 1, 12)])) == :done([5])
+  expect read_pass(edit finder, rows_of([(1, 0, 13), (5, 3, 11), (9, 1, 12)])) fails :items_changed
   finder.add(9, fingerprint: 12)
-  expect read_checked(edit finder, [(5, 3, 11), (1, 0, 10)]) == :done([5])
+  expect read_pass(edit finder, rows_of([(5, 3, 11), (1, 0, 10)])) == :done([5])
 
   // Weights that cancel pass unless they contradict the answer, but another total never does.
-  expect read_checked(edit finder, [(1, 1, 10), (5, 2, 11), (9, 1, 12)]) == :done([5])
-  expect read_checked(edit finder, [(1, 3, 10), (5, 0, 11), (9, 1, 12)]) fails :items_changed
-  expect read_checked(edit finder, [(1, 0, 10), (5, 4, 11), (9, 1, 12)]) fails :items_changed
+  expect read_pass(edit finder, rows_of([(1, 1, 10), (5, 2, 11), (9, 1, 12)])) == :done([5])
+  expect read_pass(edit finder, rows_of([(1, 3, 10), (5, 0, 11), (9, 1, 12)])) fails :items_changed
+  expect read_pass(edit finder, rows_of([(1, 0, 10), (5, 4, 11), (9, 1, 12)])) fails :items_changed
 }
 
 test "an item whose weight has moved to another is no longer an answer or a bound" (
@@ -303,7 +272,7 @@ test "an item whose weight has moved to another is no longer an answer or a boun
     moved = replace(edit weights[112 + Int(from) % 32], 0)
     weights[to] += moved
     rows = arranged(:converging, 256).map(item => Row { item, weight: weights[item] })
-    _ = read_rows(edit finder, rows) catch :items_changed { continue }
+    _ = read_pass(edit finder, rows) catch :items_changed { continue }
     match finder.progress[0] {
       :settled(item) => expect item == copy_at(rows, 383)
       :open(b) => expect weights[b.low] > 0 and weights[b.high] > 0
