@@ -3,7 +3,8 @@ import random
 import sim
 import ./helpers { Order, Row, amounts, arranged, bare, feed, fingerprinted }
 import ./helpers { read_pass, read_until_done, scattered }
-import ./reread { Finder, Rank, Shortfall }
+import ./model { check_search_by, weight_where }
+import ./reread { Finder, Outcome, Rank, Shortfall }
 
 fn bounds(finder: Finder<Int>) -> (Int, Int)? {
   if finder.progress.first() is some(:open(bracket)) { (bracket.low, bracket.high) } else { none }
@@ -199,63 +200,53 @@ fn change_at_random<T: Ordered + Owned + Copy>(edit finder: Finder<T>, edit rng:
   expect finder.count == before.count and finder.total_weight == before.total_weight
 }
 
-// Changes the limit all through a search, and checks every pass against a full sort of the copies.
-fn check_changing_search<T: Ordered + Owned + Copy>(
-  seed: u16,
-  order: Order,
-  item_for: fn(Int) -> T,
-) {
-  var rng = random.new(u64(seed))
-  (duplicates, heaviest, rarity) = (1 + rng.below(3), rng.below(3) * 4, 1 << rng.below(9))
-  rows = arranged(order, 1 + rng.below(800)).map(n => {
-    (item_for(n / duplicates), if heaviest == 0 or n == 0 { 1 } else { rng.below(heaviest) })
-  })
-
-  in_order = rows.flat_map(((item, weight)) => List.filled(weight, item)).sorted()
-  positions = List.filled_by(1 + rng.below(3), _ => rng.below(in_order.size))
-  var finder = Finder<T>.new(positions.map(at => Rank.smallest(at + 1)), 1000)
-  var reported = List.filled(positions.size, in_order.size)
+// Reads a pass, and changes the limit before about one row in `rarity` and after the last. It may
+// restart the pass a few times first.
+fn read_changing<T: Ordered + Owned + Copy>(
+  edit finder: Finder<T>,
+  rows: [Row<T>],
+  rarity: Int,
+  edit rng: random.Rng,
+) -> Outcome<T> {
   loop {
-    for at, (item, weight) in rows {
+    for row in rows {
       if rng.below(rarity) == 0 { change_at_random(edit finder, edit rng) }
-      finder.add_weighted(item, weight, fingerprint: at)
-      expect finder.held() <= finder.memory_limit
+      feed(edit finder, [row])
     }
 
     change_at_random(edit finder, edit rng)
-    if rng.below(5) == 0 {
-      finder.restart_pass()
-      continue
-    }
-
-    is_last = finder.progress.size > 0 and finder.progress.all(known => known is :settled(_))
-    _ = finder.end_pass()
-    expect finder.count == rows.size and finder.total_weight == in_order.size
-    for i, known in finder.progress {
-      match known {
-        :settled(item) => expect item == in_order[positions[i]]
-        :open(b) => {
-          expect b.low < in_order[positions[i]] < b.high
-          expect in_order.count(item => b.low < item < b.high) <= b.candidates < reported[i]
-          reported[i] = b.candidates
-        }
-      }
-    }
-
-    if is_last { return }  // That's one more pass than the answers took.
+    if rng.below(5) != 0 { return finder.end_pass() }
+    finder.restart_pass()
   }
+}
+
+// Draws some rows and ranks, and checks a search whose limit changes all the way through.
+fn check_drawn_changes<T: Ordered + Owned + Copy>(seed: u16, order: Order, item_for: fn(Int) -> T) {
+  var rng = random.new(u64(seed))
+  (duplicates, heaviest, rarity) = (1 + rng.below(3), rng.below(3) * 4, 1 << rng.below(9))
+  numbers = arranged(order, 1 + rng.below(800))
+  rows = List.filled_by(numbers.size, at => {
+    weight = if heaviest == 0 or numbers[at] == 0 { 1 } else { rng.below(heaviest) }
+    Row { item: item_for(numbers[at] / duplicates), weight, fingerprint: i128(at) }
+  })
+
+  total = weight_where(rows, _ => true)
+  positions = List.filled_by(1 + rng.below(3), _ => rng.below(total))
+  _ = check_search_by(rows, positions, 1000, (edit finder) => {
+    read_changing(edit finder, rows, rarity, edit rng)
+  })
 }
 
 test "every pass agrees with a full sort, however often the limit changes" (
   seed: u16,
   order: Order,
 ) {
-  check_changing_search(seed, order, n => n)
+  check_drawn_changes(seed, order, n => n)
 }
 
 test "the limit can change for any ordered type of item" (seed: u16, order: Order) {
-  check_changing_search(seed, order, n => "{n}")
-  check_changing_search(seed, order, n => (if n % 2 == 0 { 0.0 } else { -0.0 }, n / 3))
+  check_drawn_changes(seed, order, n => "{n}")
+  check_drawn_changes(seed, order, n => (if n % 2 == 0 { 0.0 } else { -0.0 }, n / 3))
 }
 
 test "a limit that keeps changing takes about the passes that its lowest would" {

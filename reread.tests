@@ -1,50 +1,10 @@
 import random
 import ./helpers { Order, arranged, bare, feed, read_pass, read_until_done }
+import ./model { check_search }
 
 fn find<T: Ordered + Owned + Copy>(items: [T], ranks: [Rank], memory_limit: Int) -> List<T> {
   var finder = Finder<T>.new(ranks, memory_limit)
   read_until_done(edit finder, bare(items))
-}
-
-// Finds the items at `positions`, and checks every pass against a full sort. Each pass reverses the
-// order of the one before. Returns how many passes it took.
-fn checked_search<T: Ordered + Owned + Copy>(
-  take items: List<T>,
-  positions: [Int],
-  memory_limit: Int,
-) -> Int {
-  in_order = items.sorted()
-  var finder = Finder<T>.new(positions.map(at => Rank.smallest(at + 1)), memory_limit)
-  var actual = List.filled(positions.size, items.size), reported = copy actual, passes = 0
-  loop {
-    outcome = read_pass(edit finder, bare(items))
-    expect finder.memory_limit == memory_limit
-    passes += 1
-    items.reverse()
-    match outcome {
-      :done(answers) => {
-        expect answers == positions.map(at => in_order[at])
-        return passes
-      }
-      :read_again(known) => {
-        expect known.size == positions.size and known.any(one => one is :open(_))
-        for i, at in positions {
-          match known[i] {
-            :settled(item) => {
-              expect item == in_order[at]
-              actual[i] = 0
-            }
-            :open(bracket) => {
-              inside = items.count(item => bracket.low < item < bracket.high)
-              expect bracket.low < in_order[at] < bracket.high
-              expect inside < actual[i] and inside <= bracket.candidates < reported[i]
-              (actual[i], reported[i]) = (inside, bracket.candidates)
-            }
-          }
-        }
-      }
-    }
-  }
 }
 
 test "every pass agrees with a full sort" (
@@ -56,27 +16,27 @@ test "every pass agrees with a full sort" (
   var rng = random.new(u64(seed))
   items = List.filled_by(1 + 3 * Int(size), _ => rng.below(1 + Int(spread) * Int(spread)))
   positions = [picks.0, picks.1, picks.2][..1 + Int(seed) % 3].map(pick => Int(pick) % items.size)
-  _ = checked_search(items, positions, min_memory_per_rank * positions.size)
+  _ = check_search(bare(items), positions, min_memory_per_rank * positions.size)
 }
 
 test "every rank is found in the least memory, in any order and with any duplicates" {
   copies = each(1, 3)
   items = arranged(each(Order.all), 120).map(item => item / copies)
-  for at in 0..items.size { _ = checked_search(items, [at], min_memory_per_rank) }
+  for at in 0..items.size { _ = check_search(bare(items), [at], min_memory_per_rank) }
 }
 
 test "many ranks share the least memory" {
   positions = List.filled_by(20, i => 1400 + i * i)
-  _ = checked_search(arranged(each(Order.all), 3000), positions, min_memory_per_rank * 20)
+  _ = check_search(bare(arranged(each(Order.all), 3000)), positions, min_memory_per_rank * 20)
 }
 
 test "a rank at the edge of a huge run of duplicates is found" {
   items = arranged(each(Order.all), 3000).map(item => if 500 <= item < 2500 { 500 } else { item })
-  _ = checked_search(items, [each(499, 500, 1500, 2499, 2500)], min_memory_per_rank)
+  _ = check_search(bare(items), [each(499, 500, 1500, 2499, 2500)], min_memory_per_rank)
 }
 
 test "a stream that's fifty times the memory takes at most three passes" {
-  expect checked_search(arranged(each(Order.all), 20_000), [9999, 10_000], 400) <= 3
+  expect check_search(bare(arranged(each(Order.all), 20_000)), [9999, 10_000], 400) <= 3
 }
 
 test "the least memory still halves a converging stream every pass or two" {
@@ -87,7 +47,7 @@ test "the least memory still halves a converging stream every pass or two" {
 }
 
 test "a stream that fits takes one pass" {
-  expect checked_search(arranged(:shuffled, 900), [450], 1000) == 1
+  expect check_search(bare(arranged(:shuffled, 900)), [450], 1000) == 1
 }
 
 test "answers come in the order that the ranks were named" {
@@ -123,8 +83,8 @@ fn check_mixed_stream<T: Ordered + Owned + Copy>(awkward: [T], ordinary: fn(Int)
   rng.shuffle(edit items)
   var positions = awkward.map(one => items.count(item => item < one))
   positions.push(rng.below(items.size))
-  for at in positions { _ = checked_search(items, [at], min_memory_per_rank) }
-  _ = checked_search(items, positions, min_memory_per_rank * positions.size)
+  for at in positions { _ = check_search(bare(items), [at], min_memory_per_rank) }
+  _ = check_search(bare(items), positions, min_memory_per_rank * positions.size)
 }
 
 test "texts agree with a full sort" (text: Text, seed: u16) {

@@ -2,53 +2,8 @@
 import random
 import ./helpers { Order, Row, amounts, arranged, bare, weighing }
 import ./helpers { read_pass, read_until_done, scattered }
+import ./model { check_search, copy_at, weight_where }
 import ./reread { CountMismatch, Finder, MissingRank, Rank, Unordered }
-
-fn weight_where<T: Owned>(rows: [Row<T>], is_counted: fn(T) -> Bool) -> Int {
-  rows.sum(row => if is_counted(row.item) { row.weight else 1 } else { 0 })
-}
-
-// The slow model: the item at `position` if the rows were written out and sorted.
-fn copy_at<T: Ordered + Owned + Copy>(rows: [Row<T>], position: Int) -> T {
-  var passed = 0
-  for row in rows.sorted_by(row => row.item) {
-    passed += row.weight else 1
-    if position < passed { return row.item }
-  }
-
-  panic("the rows don't weigh that much")
-}
-
-// Finds the copies at `positions` in the least memory, and checks every pass against the model.
-// Each pass reverses the order of the one before.
-fn check_search<T: Ordered + Owned + Copy>(take rows: List<Row<T>>, positions: [Int]) {
-  expected = positions.map(at => copy_at(rows, at))
-  total = weight_where(rows, _ => true)
-  var finder = Finder<T>.new(positions.map(at => Rank.smallest(at + 1)), 32 * positions.size)
-  var reported = List.filled(positions.size, total)
-  loop {
-    outcome = read_pass(edit finder, rows)
-    expect finder.count == rows.size and finder.total_weight == total
-    if outcome is :done(answers) {
-      expect answers == expected
-      return
-    }
-
-    for i, known in finder.progress {
-      match known {
-        :settled(item) => expect item == expected[i]
-        :open(b) => {
-          expect b.low < expected[i] < b.high
-          expect weight_where(rows, item => b.low < item < b.high) <= b.candidates < reported[i]
-          expect [b.low, b.high].all(bound => weight_where(rows, item => item == bound) > 0)
-          reported[i] = b.candidates
-        }
-      }
-    }
-
-    rows.reverse()
-  }
-}
 
 // Up to half of the rows have no weight or weigh 0, and the rest are as uneven as the seed says.
 fn check_drawn_rows<T: Ordered + Owned + Copy>(seed: u16, size: u8, item_for: fn(Int) -> T) {
@@ -70,8 +25,8 @@ fn check_drawn_rows<T: Ordered + Owned + Copy>(seed: u16, size: u8, item_for: fn
   pivot = rows[rng.below(rows.size)].item
   (edge, total) = (weight_where(rows, item => item <= pivot), weight_where(rows, _ => true))
   positions = [edge - 1, edge, rng.below(total)].filter(at => 0 <= at < total)
-  check_search(rows, positions)
-  check_search(rows, positions[..1])
+  _ = check_search(rows, positions, 32 * positions.size)
+  _ = check_search(rows, positions[..1], 32)
 }
 
 test "every pass agrees with a full sort of the copies" (seed: u16, size: u8) {
