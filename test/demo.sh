@@ -10,10 +10,26 @@ tmp/demo tmp/amounts.txt 500 > tmp/demo.out
 cat tmp/demo.out
 test "$(tail -n 3 tmp/demo.out | sed 's/.* is //')" = "$expected"
 
-printf '1\nten\n' > tmp/bad.txt
-if tmp/demo tmp/bad.txt 500 2> tmp/demo.err; then exit 1; fi
-grep -q "line 2 isn't a whole number" tmp/demo.err
-if grep -q changed tmp/demo.err; then exit 1; fi
+# Given the arguments from $3 on, the demo has to exit with $1 and have $2 in its message. It mustn't
+# print anything else, or say that the file changed.
+check_fails() {
+  expected_status=$1 message=$2
+  shift 2
+  status=0
+  tmp/demo "$@" > tmp/demo.out 2> tmp/demo.err || status=$?
+  test "$status" -eq "$expected_status"
+  test ! -s tmp/demo.out
+  grep -qF "$message" tmp/demo.err
+  if grep -q changed tmp/demo.err; then exit 1; fi
+}
+
+# On a file of the lines $1, the demo has to fail with the message $2.
+check_refused() {
+  printf "$1" > tmp/bad.txt
+  check_fails 1 "$2" tmp/bad.txt 1000
+}
+
+check_refused '1\nten\n' "line 2 isn't a whole number"
 
 # Runs the demo on a file that's been edited by the sed script $1 when it's read the second time.
 # The first read is of a named pipe, and the edited file takes its name before that read can end.
@@ -64,34 +80,20 @@ for rows in '10 3\n20\n30 4\n40 1\n' ' 10\t3\r\n20 \n30 \t +4\n40  1'; do
   test "$(answers)" = '30 30 40 '
 done
 
-# With $1 as its third line, the demo has to fail with the message $2, and print nothing.
-check_line_is_refused() {
-  printf "10 3\n20\n$1\n40 1\n" > tmp/bad.txt
-  if tmp/demo tmp/bad.txt 1000 > tmp/demo.out 2> tmp/demo.err; then exit 1; fi
-  test ! -s tmp/demo.out
-  grep -qF "$2" tmp/demo.err
-  if grep -q changed tmp/demo.err; then exit 1; fi
-}
+# Spells out some good lines for `check_refused`, with $1 as the third.
+third() { printf '%s' "10 3\n20\n$1\n40 1\n"; }
 
-check_line_is_refused '30 -4' "line 3 is refused: a weight can't be negative"
-check_line_is_refused '-30 -9223372036854775808' "line 3 is refused: a weight can't be negative"
-check_line_is_refused '30 9999999999999998' "line 3 is refused: the weights given in one pass can't"
+check_refused "$(third '30 -4')" "line 3 is refused: a weight can't be negative"
+check_refused "$(third '-30 -9223372036854775808')" "line 3 is refused: a weight can't be negative"
+check_refused "$(third '30 9999999999999998')" \
+  "line 3 is refused: the weights given in one pass can't"
 for line in '30 4 5' '30 4.5' 'ten 4' '30,4' '30\r4' '30 99999999999999999999' ''; do
-  check_line_is_refused "$line" "line 3 isn't a whole number"
+  check_refused "$(third "$line")" "line 3 isn't a whole number"
 done
 
-# With the lines $1, the demo has to refuse line $2 for a space between thousands.
-check_thousands_are_refused() {
-  printf "$1" > tmp/bad.txt
-  status=0
-  tmp/demo tmp/bad.txt 1000 > tmp/demo.out 2> tmp/demo.err || status=$?
-  test "$status" -eq 1
-  test ! -s tmp/demo.out
-  grep -q "line $2 .*numbers can't have spaces between thousands" tmp/demo.err
-}
-
-check_thousands_are_refused '1 000\n2 500\n3 250\n' 1
-check_thousands_are_refused '2 500\n-3 050\n' 2
+no_spaces="is refused: numbers can't have spaces between thousands"
+check_refused '1 000\n2 500\n3 250\n' "line 1 $no_spaces"
+check_refused '2 500\n-3 050\n' "line 2 $no_spaces"
 
 printf '1 0\n2 500\n3  050\n4 0050\n5 05\n' > tmp/rows.txt
 tmp/demo tmp/rows.txt 1000 > tmp/demo.out
@@ -100,15 +102,8 @@ printf '1\t050\n' > tmp/rows.txt
 tmp/demo tmp/rows.txt 1000 > tmp/demo.out
 test "$(answers)" = '1 1 1 '
 
-# With the lines $1, the demo has to fail with the message $2.
-check_has_no_median() {
-  printf "$1" > tmp/bad.txt
-  if tmp/demo tmp/bad.txt 1000 > tmp/demo.out 2> tmp/demo.err; then exit 1; fi
-  grep -qF "$2" tmp/demo.err
-}
-
-check_has_no_median '1 0\n2 0\n' 'a stream of 2 items with a total weight of 0 has no low_median'
-check_has_no_median '' 'a stream of 0 items has no low_median'
+check_refused '1 0\n2 0\n' 'a stream of 2 items with a total weight of 0 has no low_median'
+check_refused '' 'a stream of 0 items has no low_median'
 
 # Prints each number under $1, with itself as its weight.
 amounts() {

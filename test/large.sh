@@ -3,33 +3,14 @@
 set -e
 stet build bench/main.stet -o tmp/bench --quiet
 
+# With the weights $1, or with none, the median is $2. With the limit $3, the three orders take $4,
+# $5 and $6 passes.
 check() {
-  output=$(tmp/bench "$1" 16777216 "$2")
-  echo "$1, memory $2: $output"
-  case $output in
-    "median 8388608 after $3 passes "*) ;;
-    *) exit 1 ;;
-  esac
-}
-
-check scattered 100000 2
-check rising 100000 2
-check converging 100000 2
-check scattered 1000 3
-check rising 1000 3
-check converging 1000 4
-check scattered 32 8
-check rising 32 8
-check converging 32 21
-
-# The same streams with the weights $1, whose median $2 was found by adding them up in order. With
-# the limit $3, the three orders take $4, $5 and $6 passes.
-check_weighted() {
   weights=$1 median=$2 limit=$3
   shift 3
   for order in scattered rising converging; do
-    output=$(tmp/bench "$order" 16777216 "$limit" "$weights")
-    echo "$order, $weights, memory $limit: $output"
+    output=$(tmp/bench "$order" 16777216 "$limit" ${weights#none})
+    echo "$order, weights $weights, memory $limit: $output"
     case $output in
       "median $median after $1 passes "*) shift ;;
       *) exit 1 ;;
@@ -37,11 +18,16 @@ check_weighted() {
   done
 }
 
-check_weighted even 8388608 1000 3 3 4
-check_weighted even 8388608 32 9 8 22
-check_weighted by_value 11863283 1000 3 3 3
-check_weighted by_value 11863283 32 8 8 9
-check_weighted uneven 8388615 1000 3 3 4
-check_weighted uneven 8388615 32 7 8 18
-check_weighted few_huge 8385866 1000 1 2 2
-check_weighted few_huge 8385866 32 4 4 8
+check none 8388608 100000 2 2 2
+check none 8388608 1000 3 3 4
+check none 8388608 32 8 8 21
+
+# These medians were found by adding up the weights in order.
+check even 8388608 1000 3 3 4
+check even 8388608 32 9 8 22
+check by_value 11863283 1000 3 3 3
+check by_value 11863283 32 8 8 9
+check uneven 8388615 1000 3 3 4
+check uneven 8388615 32 7 8 18
+check few_huge 8385866 1000 1 2 2
+check few_huge 8385866 32 4 4 8
