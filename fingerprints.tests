@@ -1,6 +1,7 @@
 // Checks which passes are accepted when the items come with fingerprints.
 import random
-import ./helpers { Row, arranged, bare, feed, fingerprinted, read_pass, scattered, with_misreads }
+import ./helpers { Row, arranged, bare, feed, fingerprinted }
+import ./helpers { read_pass, rejection_of, scattered, with_misreads }
 import ./reread { CountMismatch, Finder, Fingerprint, Unordered }
 
 // What happens to the rows in one pass. Each u8 chooses a row.
@@ -123,6 +124,13 @@ test "a first pass that's rejected doesn't fix the fingerprints" {
   expect read_pass(edit finder, fingerprinted([7, 8])) fails :too_few_items(_)
   expect read_pass(edit finder, fingerprinted([1, 2, 3])) == :done([3])
   expect read_pass(edit finder, fingerprinted([3, 2, 1])) == :done([3])
+}
+
+test "a first pass that's cut short is trusted, and the whole stream is then rejected" {
+  rows = fingerprinted(numbers)
+  var finder = Finder<Int>.new([:low_median], 1000)
+  expect read_pass(edit finder, rows[..100]) == :done([4791])
+  expect rejection_of(edit finder, rows) == "this pass had 10000 items, but the first had 100"
 }
 
 test "a refused NaN's fingerprint doesn't count" {

@@ -76,6 +76,12 @@ pub fn read_until_done<T: Ordered + Owned + Copy>(
   }
 }
 
+// Returns the message that a pass of `rows` is rejected with.
+pub fn rejection_of(edit finder: Finder<Int>, rows: [Row<Int>]) -> Text {
+  _ = read_pass(edit finder, rows) catch e { return "{e}" }
+  "accepted"
+}
+
 pub fn between(low: Int, high: Int, candidates: Size = 0) -> Progress<Int> {
   :open(Bracket { low, high, candidates })
 }

@@ -1,7 +1,7 @@
 // Checks searches whose memory limit changes.
 import random
 import sim
-import ./helpers { Order, Row, amounts, arranged, bare, feed, fingerprinted }
+import ./helpers { Order, Row, amounts, arranged, bare, between, feed, fingerprinted }
 import ./helpers { read_pass, read_until_done, scattered }
 import ./model { check_search_by, weight_where }
 import ./reread { Finder, Outcome, Rank, Shortfall }
@@ -128,6 +128,18 @@ test "a limit that's lowered partway through a pass holds at once" {
   expect finder.memory_limit == 32 and finder.held() <= 32
   expect read_pass(edit finder, rows[cut_at..]) is :read_again(_) and finder.count == 10_000
   expect read_until_done(edit finder, rows) == [4999]
+}
+
+test "a brief dip in the limit lasts for the whole pass" {
+  rows = bare(scattered(10_000))
+  var finder = Finder<Int>.new([:low_median], 100_000), steady = copy finder
+  expect read_pass(edit steady, rows) == :done([4999])
+
+  feed(edit finder, rows[..100])
+  finder.set_memory_limit(32)
+  finder.set_memory_limit(100_000)
+  expect read_pass(edit finder, rows[100..]) == :read_again([between(4735, 6355, 1619)])
+  expect read_pass(edit finder, rows) == :done([4999])
 }
 
 test "the pass after a restarted or rejected one has the extra room" {

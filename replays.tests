@@ -1,6 +1,7 @@
 // Checks which replays are accepted when there are no fingerprints, and only the progress can tell.
 import random
-import ./helpers { Order, amounts, arranged, bare, between, read_pass, scattered, weighing }
+import ./helpers { Order, amounts, arranged, bare, between, weighing }
+import ./helpers { read_pass, scattered, with_misreads }
 import ./reread { Finder, Progress, Rank }
 
 const numbers = scattered(10_000)
@@ -26,6 +27,13 @@ test "a replay with just as many items in a bracket as its candidates is accepte
   _ = read_pass(edit finder, bare(numbers))
   misread = collapsed_onto(5000, from: 0, through: 6)
   expect read_pass(edit finder, bare(misread)) == :done([5000])
+}
+
+test "a misread that the progress allows moves the answer, and a good read is then rejected" {
+  var finder = Finder<Int>.new([:low_median], 1000)
+  _ = read_pass(edit finder, bare(numbers))
+  expect read_pass(edit finder, bare(with_misreads(numbers, [(17, 9017)]))) == :done([5000])
+  expect read_pass(edit finder, bare(numbers)) fails :items_changed
 }
 
 test "what's in a bracket is compared with its candidates by weight" {

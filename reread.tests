@@ -1,5 +1,5 @@
 import random
-import ./helpers { Order, arranged, bare, feed, read_pass, read_until_done }
+import ./helpers { Order, arranged, bare, feed, read_pass, read_until_done, rejection_of }
 import ./model { check_search }
 
 fn find<T: Ordered + Owned + Copy>(items: [T], ranks: [Rank], memory_limit: Int) -> List<T> {
@@ -142,6 +142,31 @@ test "a bad rank or too little memory is refused at the start" {
   )
 }
 
+// Returns the message that a new search is refused with.
+fn refusal_of(ranks: [Rank], memory_limit: Int) -> Text {
+  _ = Finder<Int>.new(ranks, memory_limit) catch e { return "{e}" }
+  "started"
+}
+
+test "the first bad rank is the one that's reported, even with too little memory" {
+  ranks: List<Rank> = [:low_median, :quantile(3, 2), :smallest(0)]
+  expect Finder<Int>.new(ranks, 0) fails :invalid_rank(:quantile(3, 2))
+  expect refusal_of(ranks, 0) == "no stream has the rank quantile(3, 2)"
+}
+
+test "a search for no ranks needs a limit of 32, and can be of an empty stream" {
+  expect refusal_of([], 31) == "memory_limit is 31, and these ranks need 32"
+  var finder = Finder<Int>.new([], 32)
+  expect finder.end_pass() == :done([]) and finder.count == 0
+  expect rejection_of(edit finder, bare([7, 8])) == "this pass had 2 items, but the first had 0"
+}
+
+test "the first missing rank is the one that's reported, and the others aren't kept" {
+  var finder = Finder<Int>.new([:low_median, :largest(9), :smallest(4)], 1000)
+  expect rejection_of(edit finder, bare([1, 2, 3])) == "a stream of 3 items has no largest(9)"
+  expect finder.passes == 0 and finder.count is none and finder.progress.is_empty()
+}
+
 test "a replay with a different count is rejected, and nothing is lost" {
   items = arranged(:shuffled, 2000)
   bad = each(items[..0], items[1..], items + [7], items + items)
@@ -207,6 +232,12 @@ test "a NaN is refused and isn't counted, but an infinity is an ordinary item" {
 
   var pairs = Finder<(Int, F64)>.new([:low_median], 32)
   expect pairs.add((1, 0.0 / 0.0)) fails Unordered {}
+}
+
+test "a NaN's refusal says why" {
+  var finder = Finder<F64>.new([:low_median], 1000), message = ""
+  finder.add(0.0 / 0.0) catch e { message = "{e}" }
+  expect message == "a NaN has no rank"
 }
 
 test "NaNs that are refused in the middle of a search leave no trace" {

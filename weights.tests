@@ -1,7 +1,7 @@
 // Checks searches whose items come with weights.
 import random
 import ./helpers { Order, Row, amounts, arranged, bare, weighing }
-import ./helpers { read_pass, read_until_done, scattered }
+import ./helpers { read_pass, read_until_done, rejection_of, scattered }
 import ./model { check_search, copy_at, weight_where }
 import ./reread { CountMismatch, Finder, MissingRank, Rank, Unordered }
 
@@ -58,6 +58,13 @@ test "every kind of rank is taken among the copies" {
   expect finder.count == 5 and finder.total_weight == 6
 }
 
+test "the quantiles at both ends pass over items of weight 0" {
+  ranks: List<Rank> = [:quantile(0, 1), :quantile(1, 1), :quantile(1, 2), :quantile(2, 4)]
+  var finder = Finder<Int>.new(ranks, 1000)
+  rows = weighing([(5, 0), (10, 1), (20, 1), (30, 2), (40, 0)])
+  expect read_pass(edit finder, rows) == :done([10, 30, 20, 20])
+}
+
 test "an item of weight 0 is never an answer, and too few items goes by the weight" {
   var finder = Finder<Int>.new([:smallest(1), :largest(1)], 1000)
   expect read_pass(edit finder, weighing([(1, 0), (9, 0)])) fails :too_few_items(MissingRank {
@@ -79,12 +86,6 @@ test "an item of weight 0 is never an answer, and too few items goes by the weig
   })
 
   expect read_pass(edit fifth, weighing([(8, 5)])) == :done([8])
-}
-
-// Returns the message that a pass of `rows` is rejected with.
-fn rejection_of(edit finder: Finder<Int>, rows: [Row<Int>]) -> Text {
-  _ = read_pass(edit finder, rows) catch e { return "{e}" }
-  "accepted"
 }
 
 test "too few items gives both their number and their weight, if those differ" {

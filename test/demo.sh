@@ -31,6 +31,16 @@ check_refused() {
 
 check_refused '1\nten\n' "line 2 isn't a whole number"
 
+answers() { tail -n 3 tmp/demo.out | sed 's/.* is //' | tr '\n' ' '; }
+
+echo 5 > tmp/rows.txt
+check_fails 2 'usage: demo FILE MEMORY_LIMIT'
+check_fails 2 'usage: demo FILE MEMORY_LIMIT' tmp/rows.txt x
+check_fails 1 'memory_limit is 95, and these ranks need 96' tmp/rows.txt 95
+check_fails 1 tmp/no_such_file.txt tmp/no_such_file.txt 1000
+tmp/demo tmp/rows.txt 96 > tmp/demo.out
+test "$(answers)" = '5 5 5 '
+
 # Runs the demo on a file that's been edited by the sed script $1 when it's read the second time.
 # The first read is of a named pipe, and the edited file takes its name before that read can end.
 run_on_changing_file() {
@@ -70,8 +80,6 @@ check_change_is_reported '3s/.*/ten/' "line 3 isn't a whole number"
 
 # A file without weights has its candidates counted as items.
 grep -q 'low_median is between [0-9]* and [0-9]*, among at most [0-9]* items$' tmp/unchanged.out
-
-answers() { tail -n 3 tmp/demo.out | sed 's/.* is //' | tr '\n' ' '; }
 
 for rows in '10 3\n20\n30 4\n40 1\n' ' 10\t3\r\n20 \n30 \t +4\n40  1'; do
   printf "$rows" > tmp/rows.txt
