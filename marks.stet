@@ -1,7 +1,8 @@
 // A mark records roughly where one item would be in a full sort of the stream. A short list of
 // marks can stand for a stream of any length, and dropping some of them leaves the rest true.
 //
-// Positions and counts here are among the copies that weighted items stand for.
+// Positions here are among the copies that weighted items stand for. The proofs' lists of `items`
+// have every copy written out, so a count of their entries is a weight.
 
 import ./weights { Weight, Weighted, copies_of, paired, prefix_weighs_less, written_out }
 
@@ -9,17 +10,17 @@ import ./weights { Weight, Weighted, copies_of, paired, prefix_weighs_less, writ
 // index from `earliest` to `latest`. If the two differ, the stream may have more copies than that.
 pub data Mark<T: Owned> { item: T, earliest: Size, latest: Size, copies: Size }
 
-pub spec fn count_below<T: Exact + Ordered>(items: [T], bound: T) -> Int {
+pub spec fn weight_below<T: Exact + Ordered>(items: [T], bound: T) -> Int {
   items.count(item => item < bound)
 }
 
-pub spec fn count_through<T: Exact + Ordered>(items: [T], bound: T) -> Int {
+pub spec fn weight_through<T: Exact + Ordered>(items: [T], bound: T) -> Int {
   items.count(item => item <= bound)
 }
 
 pub spec fn Mark.is_true_of<T: Ordered + Owned>(self, items: [T]) -> Bool {
-  @earliest <= count_below(items, @item) <= @latest
-    and @earliest + @copies <= count_through(items, @item) <= @latest + @copies
+  @earliest <= weight_below(items, @item) <= @latest
+    and @earliest + @copies <= weight_through(items, @item) <= @latest + @copies
 }
 
 // Whether the marks ascend, and each is a true mark of one of the items.
@@ -40,52 +41,53 @@ pub spec fn Mark.precedes(self, other: Mark<T>, shift: Int) -> Bool {
   @earliest + @copies <= other.earliest + shift and @latest + @copies <= other.latest + shift
 }
 
-pub spec fn Mark.fits_in(self, count: Int) -> Bool {
-  @earliest <= @latest and @latest + @copies <= count
+pub spec fn Mark.fits_in(self, total: Int) -> Bool {
+  @earliest <= @latest and @latest + @copies <= total
 }
 
-pub spec fn are_in_sequence<T: Owned>(marks: [Mark<T>], count: Int) -> Bool {
-  (every mark in marks { mark.fits_in(count) }) and every j in 0..marks.size {
+pub spec fn are_in_sequence<T: Owned>(marks: [Mark<T>], total: Int) -> Bool {
+  (every mark in marks { mark.fits_in(total) }) and every j in 0..marks.size {
     every i in 0..j { marks[i].precedes(marks[j], 0) }
   }
 }
 
-// Whether the marks reach both ends of a stream of `count` items, and are exact there.
-pub spec fn spans<T: Owned>(marks: [Mark<T>], count: Int) -> Bool {
-  are_in_sequence(marks, count)
+// Whether the marks reach both ends of a stream that weighs `total`, and are exact there.
+pub spec fn spans<T: Owned>(marks: [Mark<T>], total: Int) -> Bool {
+  are_in_sequence(marks, total)
     and (every mark in marks { mark.copies >= 1 })
     and if marks.size == 0 {
-      count == 0
+      total == 0
     } else {
       marks[0].latest == 0
-        and marks[marks.size - 1].earliest + marks[marks.size - 1].copies == count
+        and marks[marks.size - 1].earliest + marks[marks.size - 1].copies == total
     }
 }
 
-// Returns the mark as it is once `count` smaller items have joined the stream.
-pub fn Mark.shifted(take self, count: Size) -> Mark<T> {
-  @earliest += count
-  @latest += count
+// Returns the mark as it is once smaller items of that `weight` have joined the stream.
+pub fn Mark.shifted(take self, weight: Size) -> Mark<T> {
+  @earliest += weight
+  @latest += weight
   self
 }
 
-// Takes the ascending marks of a stream of `count` items, and returns those of the same stream with
-// a sorted batch added to it. Items are moved and never copied, so none is held twice. `weights`
-// has the weight of each item of the batch, or is empty if they all weigh 1.
+// Takes the ascending marks of a stream that weighs `marked_weight`, and returns those of the same
+// stream with a sorted batch added to it. Items are moved and never copied, so none is held twice.
+// `weights` has the weight of each item of the batch, or is empty if they all weigh 1.
 pub fn merge<T: Ordered + Owned>(
   take marks: List<Mark<T>>,
-  count: Size,
+  marked_weight: Size,
   take batch: List<T>,
   weights: [Weight],
   items: ProofOnly<List<T>>,
 ) -> List<Mark<T>> {
   spec entries = paired(old batch, weights)
   spec all = written_out(entries)
-  spec is_sound =
-    count == items.size and describes(old marks, items) and (old batch).sorted((a, b) => a < b)
+  spec is_sound = marked_weight == items.size
+    and describes(old marks, items)
+    and (old batch).sorted((a, b) => a < b)
   claim if is_sound { describes(result, items + all) }
-  spec did_span = spans(old marks, count)
-  claim if did_span { spans(result, count + all.size) }
+  spec did_span = spans(old marks, marked_weight)
+  claim if did_span { spans(result, marked_weight + all.size) }
   claim result.size <= old marks.size + old batch.size
 
   spec start_size = marks.size
@@ -95,7 +97,7 @@ pub fn merge<T: Ordered + Owned>(
   for at, item in take batch {
     invariant added == written_out(entries[..at]).size
     invariant merged.size + marks.size <= start_size + at
-    invariant if did_span { will_span(merged, marks, count, added) }
+    invariant if did_span { will_span(merged, marks, marked_weight, added) }
     invariant if is_sound { is_merging(merged, marks, items, written_out(entries[..at])) }
     invariant if is_sound {
       at == entries.size or every mark in merged { mark.item <= entries[at].item }
@@ -104,7 +106,7 @@ pub fn merge<T: Ordered + Owned>(
     prove added + entries[at].weight <= all.size by { prefix_weighs_less(entries, at) }
     while marks.last() is some(next) and next.item <= item {
       invariant merged.size + marks.size <= start_size + at
-      invariant if did_span { will_span(merged, marks, count, added) }
+      invariant if did_span { will_span(merged, marks, marked_weight, added) }
       invariant if is_sound { is_merging(merged, marks, items, written_out(entries[..at])) }
       invariant if is_sound {
         every mark in merged { mark.item <= item }
@@ -116,7 +118,7 @@ pub fn merge<T: Ordered + Owned>(
     }
 
     // Any of the old items that are below the next mark may be below this item too.
-    latest = (marks.last()?.latest else count) + added
+    latest = (marks.last()?.latest else marked_weight) + added
     weight = weights.get(at) else 1
     spec before = merged
     append(edit merged, item, weight, latest, proof_only(items + written_out(entries[..at])))
@@ -130,7 +132,7 @@ pub fn merge<T: Ordered + Owned>(
 
   while marks.pop() is some(mark) {
     invariant merged.size + marks.size <= start_size + entries.size
-    invariant if did_span { will_span(merged, marks, count, added) }
+    invariant if did_span { will_span(merged, marks, marked_weight, added) }
     invariant if is_sound { is_merging(merged, marks, items, all) }
 
     spec left = marks + [mark]
@@ -198,10 +200,15 @@ proof fn item_joins<T: Ordered + Owned>(
   }
 }
 
-spec fn will_span<T: Owned>(merged: [Mark<T>], left: [Mark<T>], count: Int, added: Int) -> Bool {
-  are_in_sequence(merged, count + added)
+spec fn will_span<T: Owned>(
+  merged: [Mark<T>],
+  left: [Mark<T>],
+  marked_weight: Int,
+  added: Int,
+) -> Bool {
+  are_in_sequence(merged, marked_weight + added)
     and (every mark in merged { mark.copies >= 1 })
-    and (every mark in left { mark.copies >= 1 and mark.fits_in(count) })
+    and (every mark in left { mark.copies >= 1 and mark.fits_in(marked_weight) })
     and (every j in 0..left.size {
       every i in 0..j { left[j].precedes(left[i], 0) }
     })
@@ -211,17 +218,18 @@ spec fn will_span<T: Owned>(merged: [Mark<T>], left: [Mark<T>], count: Int, adde
     and (if merged.size > 0 {
       merged[0].latest == 0
     } else {
-      added == 0 and (left.last()?.latest else count) == 0
+      added == 0 and (left.last()?.latest else marked_weight) == 0
     })
     and (if left.size > 0 {
-      left[0].earliest + left[0].copies == count
+      left[0].earliest + left[0].copies == marked_weight
     } else {
       merged.size == 0
-        or merged[merged.size - 1].earliest + merged[merged.size - 1].copies == count + added
+        or merged[merged.size - 1].earliest + merged[merged.size - 1].copies
+          == marked_weight + added
     })
 }
 
-// Records an item that no mark is above, and that at most `latest` items are below.
+// Records an item that no mark is above, and that has a weight of at most `latest` below it.
 fn append<T: Ordered + Owned>(
   edit marks: List<Mark<T>>,
   take item: T,
@@ -231,7 +239,7 @@ fn append<T: Ordered + Owned>(
 ) {
   spec is_sound = describes(old marks, items)
     and (every mark in old marks { mark.item <= old item })
-    and (count_through(items, old item) <= latest
+    and (weight_through(items, old item) <= latest
       or any mark in old marks { mark.item == old item })
   claim if is_sound {
     describes(marks, items + copies_of(old item, weight))
@@ -253,7 +261,7 @@ fn append<T: Ordered + Owned>(
   marks.push(Mark { item, earliest, latest, copies: weight })
 }
 
-// Returns the most items that can lie strictly between two marks, of which `low` is the lower.
+// Returns the most weight that can lie strictly between two marks, of which `low` is the lower.
 pub fn gap<T: Owned>(low: Mark<T>, high: Mark<T>) -> Int {
   high.latest - (low.earliest + low.copies)
 }

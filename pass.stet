@@ -1,21 +1,21 @@
 // One reading of the stream.
 //
-// The bounds and answers found so far are fences, which cut the order into stretches. Items on a
-// fence are counted, and so are those in each stretch. Only a stretch inside an open bracket gets a
-// summary. Brackets may overlap, but stretches don't, so each item is summarized at most once.
+// The bounds and answers found so far are fences, which cut the order into stretches. Each fence
+// and each stretch adds up its weight. Only a stretch inside an open bracket gets a summary.
+// Brackets may overlap, but stretches don't, so each item is summarized at most once.
 //
 // A summary of a few dozen items can learn next to nothing from a stream in an unlucky order. So
 // each open stretch also draws one of its items at random. If that turns out to be inside a new
 // bracket, it's a pivot: one more fence in the next pass, which splits the bracket as in
 // quickselect.
 //
-// An item is counted and drawn by its weight, as that many copies of it would be.
+// An item is as likely to be drawn as the copies that it stands for would be together.
 
 part proofs/pass
 
 import random
 import ./checksum { Checksum, Fingerprint, checksum_grows }
-import ./marks { Mark, are_in_sequence, count_below, count_through, spans }
+import ./marks { Mark, are_in_sequence, spans, weight_below, weight_through }
 import ./progress { Progress, is_exact, pins }
 import ./summary { Capacity, Summary, least_capacity }
 import ./weights { copies_of }
@@ -33,7 +33,7 @@ fn Stretch.weight(self) -> Size {
 // stretches[i] is just below fences[i], and the last stretch is above them all.
 pub type Pass<T: Ordered + Owned + Copy> {
   fences: List<T>,
-  fence_counts: List<Size>,
+  fence_weights: List<Size>,
   stretches: List<Stretch<T>>,
   held_in_stretches: Int = 0,  // The items in their summaries and samples.
   open_count: Size,
@@ -46,18 +46,18 @@ pub type Pass<T: Ordered + Owned + Copy> {
   pub readonly weight: Size = 0,
   // These two are only for the items that were given a weight, so the rest add to just one total.
   pub readonly given_weight: Size = 0,
-  given_count: Size = 0,
+  given_item_count: Size = 0,
   pub readonly checksum: Checksum = Checksum.new(),
   // Each item, as many times as it weighs.
   pub readonly items: ProofOnly<List<T>> = proof_only([]),
   pub readonly fingerprints: ProofOnly<List<Fingerprint?>> = proof_only([]),
 }
   claim @weight == @items.size and @given_weight <= @weight
-  claim @fingerprints.size == @weight - @given_weight + @given_count
+  claim @fingerprints.size == @weight - @given_weight + @given_item_count
   claim @checksum.is_of(@fingerprints)
-  claim @fence_counts.size == @fences.size and @stretches.size == @fences.size + 1
+  claim @fence_weights.size == @fences.size and @stretches.size == @fences.size + 1
   claim ascends(@fences)
-  claim every at, fence in @fences { @fence_counts[at] == @items.count(item => item == fence) }
+  claim every at, fence in @fences { @fence_weights[at] == @items.count(item => item == fence) }
   claim every at, stretch in @stretches { stretch.has_seen(in_stretch(@items, @fences, at)) }
   claim @held_in_stretches == @stretches.sum(stretch => stretch.stored().size)
   claim @open_count == @stretches.count(stretch => stretch is :open(_, _))
@@ -129,8 +129,8 @@ fn Pass.fenced(take fences: List<T>, is_open: [Bool], memory: Int, seed: u64) ->
     if open { Stretch<T>.open(Summary.new(least_capacity), none) } else { :closed(0) }
   })
 
-  fence_counts = List.filled(fences.size, Size(0))
-  Pass { fences, fence_counts, stretches, open_count, capacity, rng: random.new(seed) }
+  fence_weights = List.filled(fences.size, Size(0))
+  Pass { fences, fence_weights, stretches, open_count, capacity, rng: random.new(seed) }
 }
 
 // Shares out `memory` among the summaries, as a new pass would. What's been fed still counts. But a
@@ -195,30 +195,31 @@ pub fn Pass.summarizes_all(self) -> Bool {
 }
 
 // Returns how many items were fed, whatever they weigh.
-pub fn Pass.count(self) -> Size {
+pub fn Pass.item_count(self) -> Size {
   claim result == @fingerprints.size
 
-  count_up(@weight - @given_weight, @given_count)
+  count_up(@weight - @given_weight, @given_item_count)
 }
 
 // Returns the exact weight of the items that are strictly between two of the fences.
 pub fn Pass.weight_between(self, low: T, high: T) -> Int {
   claim never panics
   claim if low < high and @has_fence(low) and @has_fence(high) {
-    result == count_below(@items, high) - count_through(@items, low)
+    result == weight_below(@items, high) - weight_through(@items, low)
   }
 
   (first, last) = (place(@fences, low), place(@fences, high))
   if first >= last { return 0 }
   var total = 0
   for at in first + 1..last {
-    invariant total == count_before(@items, @fences, at) - count_before(@items, @fences, first + 1)
+    invariant total
+      == weight_before(@items, @fences, at) - weight_before(@items, @fences, first + 1)
 
-    proof stretch_counts(@items, @fences, at)
-    total += @stretches[at].weight() + @fence_counts[at]
+    proof stretch_weights(@items, @fences, at)
+    total += @stretches[at].weight() + @fence_weights[at]
   }
 
-  proof stretch_counts(@items, @fences, last)
+  proof stretch_weights(@items, @fences, last)
   total + @stretches[last].weight()
 }
 
@@ -264,7 +265,7 @@ pub inline fn Pass.add(
   @weight = count_up(@weight, weight)
   if given_weight is not none {
     @given_weight += weight
-    @given_count = count_up(@given_count, 1)
+    @given_item_count = count_up(@given_item_count, 1)
   }
 
   proof copies_land_together(@items, @fences, item, weight)
@@ -278,7 +279,7 @@ pub inline fn Pass.add(
 
   at = place(@fences, item)
   if at < @fences.size and @fences[at] == item {
-    @fence_counts[at] += weight
+    @fence_weights[at] += weight
     return
   }
 
@@ -343,12 +344,12 @@ pub fn Pass.into_marks(take self) -> List<Mark<T>> {
 
   spec whole = self
   most_marks = @held()
-  Pass { fences, fence_counts, stretches, .. } = take self
+  Pass { fences, fence_weights, stretches, .. } = take self
   var marks = List<Mark<T>>(), below = 0, fences_left = fences
   fences_left.reverse()
   for at, stretch in take stretches {
     invariant identical(fences_left, whole.fences[min(at, whole.fences.size)..].reversed())
-    invariant below == count_before(whole.items, whole.fences, at)
+    invariant below == weight_before(whole.items, whole.fences, at)
     invariant every mark in marks { mark.is_true_of(whole.items) }
     invariant are_in_sequence(marks, below)
     invariant marks.size + fences_left.size
@@ -357,7 +358,7 @@ pub fn Pass.into_marks(take self) -> List<Mark<T>> {
     invariant if whole.summarizes_all() { has_ends(marks, 0, below) }
 
     spec before_stretch = marks
-    proof stretch_counts(whole.items, whole.fences, at)
+    proof stretch_weights(whole.items, whole.fences, at)
     stretch_weight = stretch.weight()
     if take stretch is :open(summary, _) {
       more = summary.into_marks()
@@ -372,9 +373,9 @@ pub fn Pass.into_marks(take self) -> List<Mark<T>> {
     below += stretch_weight
     if fences_left.pop() is some(item) {
       spec before_fence = marks
-      marks.push(Mark { item, earliest: below, latest: below, copies: fence_counts[at] })
+      marks.push(Mark { item, earliest: below, latest: below, copies: fence_weights[at] })
       proof pins_fence(before_fence, marks[marks.size - 1], whole)
-      below += fence_counts[at]
+      below += fence_weights[at]
     }
   }
 
@@ -389,9 +390,9 @@ fn append_shifted<T: Owned + Copy>(
   claim marks.size == old marks.size + old more.size
     and identical(marks[..old marks.size], old marks)
   claim every i, mark in old more { identical(marks[old marks.size + i], mark.shifted(below)) }
-  claim every count: Size {
-    if are_in_sequence(old marks, below) and spans(old more, count) {
-      are_in_sequence(marks, below + count) and has_ends(marks, below, below + count)
+  claim every more_weight: Size {
+    if are_in_sequence(old marks, below) and spans(old more, more_weight) {
+      are_in_sequence(marks, below + more_weight) and has_ends(marks, below, below + more_weight)
     }
   }
 

@@ -1,6 +1,6 @@
 // What is known about one rank, and how to read that from a stream's marks.
 
-import ./marks { Mark, are_in_sequence, count_below, count_through, gap }
+import ./marks { Mark, are_in_sequence, weight_below, weight_through, gap }
 
 // The answer is greater than `low` and less than `high`. The items that are weigh at most
 // `candidates`.
@@ -19,10 +19,10 @@ pub spec fn Progress.stored(self) -> [T] {
 // Whether this is so of the item at `position` in a full sort of `items`.
 pub spec fn Progress.is_true_of<T: Ordered + Owned>(self, items: [T], position: Int) -> Bool {
   match self {
-    :settled(item) => count_below(items, item) <= position < count_through(items, item)
+    :settled(item) => weight_below(items, item) <= position < weight_through(items, item)
     :open(bracket) => {
-      count_through(items, bracket.low) <= position < count_below(items, bracket.high)
-        and count_below(items, bracket.high) - count_through(items, bracket.low)
+      weight_through(items, bracket.low) <= position < weight_below(items, bracket.high)
+        and weight_below(items, bracket.high) - weight_through(items, bracket.low)
           <= bracket.candidates
     }
   }
@@ -31,8 +31,8 @@ pub spec fn Progress.is_true_of<T: Ordered + Owned>(self, items: [T], position: 
 // The positions in a full sort of `items` whose items could be the answer, as a start and an end.
 pub spec fn Progress.span<T: Ordered + Owned>(self, items: [T]) -> (Int, Int) {
   match self {
-    :settled(item) => (count_below(items, item), count_through(items, item))
-    :open(bracket) => (count_through(items, bracket.low), count_below(items, bracket.high))
+    :settled(item) => (weight_below(items, item), weight_through(items, item))
+    :open(bracket) => (weight_through(items, bracket.low), weight_below(items, bracket.high))
   }
 }
 
@@ -59,8 +59,8 @@ pub inline fn locate<T: Ordered + Owned + Copy>(marks: [Mark<T>], position: Size
     }
   }
 
-  claim every span: (Int, Int), count: Size {
-    if are_in_sequence(marks, count) and pins(marks, position, span) {
+  claim every span: (Int, Int), total: Size {
+    if are_in_sequence(marks, total) and pins(marks, position, span) {
       result is some(found)
         and if found is :open(bracket) {
           bracket.candidates < span.1 - span.0
@@ -113,16 +113,16 @@ pub proof fn pinned_rank_advances<T: Ordered + Owned + Copy>(
   if earlier.is_true_of(items, position)
       and pins(marks, position, earlier.span(items))
       and locate(marks, position) is some(found) {
-    // Counts follow the order of their bounds, so a narrower span means narrower bounds.
+    // Weights follow the order of their bounds, so a narrower span means narrower bounds.
     prove every a: T, b: T {
       if a <= b {
-        count_below(items, a) <= count_below(items, b)
-          and count_through(items, a) <= count_through(items, b)
+        weight_below(items, a) <= weight_below(items, b)
+          and weight_through(items, a) <= weight_through(items, b)
       }
     }
 
     prove every a: T, b: T {
-      if a < b { count_through(items, a) <= count_below(items, b) }
+      if a < b { weight_through(items, a) <= weight_below(items, b) }
     }
   }
 }
@@ -138,7 +138,7 @@ pub proof fn earlier_still_holds<T: Ordered + Owned>(
     earlier.is_true_of(items, position)
       or (earlier is :open(b)
         and b.low < b.high
-        and count_below(items, b.high) - count_through(items, b.low) > b.candidates)
+        and weight_below(items, b.high) - weight_through(items, b.low) > b.candidates)
   }
 }
 

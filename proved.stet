@@ -1,7 +1,7 @@
 // Laws about whole passes, in terms of a full sort. This file is only here for its proofs, and the
 // package's users can't import it.
 import ./checksum { Fingerprint, differ_in_one }
-import ./marks { count_below, count_through }
+import ./marks { weight_below, weight_through }
 import ./reread { Finder, Outcome, Progress, Rank, are_true }
 import ./weights { copies_of }
 
@@ -40,7 +40,7 @@ pub spec fn are_within_limit<T: Owned>(rows: [Row<T>]) -> Bool {
 
 // The index of `rank` in a full sort of `items`, if they have it.
 pub spec fn index_in<T: Exact>(items: [T], rank: Rank) -> Size? {
-  if Size.of(items.size) is some(count) { rank.position(count) } else { none }
+  if Size.of(items.size) is some(weight) { rank.position(weight) } else { none }
 }
 
 // An insertion sort. std's `sorted` is only for lists that fit in memory, and the copies may not.
@@ -102,12 +102,12 @@ fn use_every_call<T: Ordered + Owned + Copy>(
 }
 
 // Exporting a type exports its methods, so an importer can make these calls too, with any values.
-pub fn ask_rank(rank: Rank, count: Size) {
+pub fn ask_rank(rank: Rank, weight: Size) {
   claim terminates
   claim never panics
 
   _ = rank.is_valid()
-  _ = rank.position(count)
+  _ = rank.position(weight)
 }
 
 pub fn ask_progress<T: Ordered + Owned>(now: Progress<T>, earlier: Progress<T>) {
@@ -271,7 +271,7 @@ pub fn read_all<T: Ordered + Owned + Copy>(
   }
 
   change_limit(edit finder, changes, fed: rows.size)
-  proof counts_place_a_bound(items)
+  proof weights_place_a_bound(items)
   finder.end_pass()
 }
 
@@ -376,20 +376,20 @@ proof fn copies_add_up<T: Owned>(rows: [Row<T>], item: T) {
   if rows.size > 0 { copies_add_up(rows[..rows.size - 1], item) }
 }
 
-proof fn counts_place_a_bound<T: Ordered + Copy>(items: [T]) {
+proof fn weights_place_a_bound<T: Ordered + Copy>(items: [T]) {
   spec in_order = full_sort(items)
   claim every bound: T {
     every at in 0..items.size {
-      (in_order[at] < bound) == (at < count_below(items, bound))
-        and (in_order[at] <= bound) == (at < count_through(items, bound))
+      (in_order[at] < bound) == (at < weight_below(items, bound))
+        and (in_order[at] <= bound) == (at < weight_through(items, bound))
     }
   } by {
-    sorted_counts(in_order, at, bound)
+    sorted_weights(in_order, at, bound)
   }
 }
 
-proof fn sorted_counts<T: Ordered>(in_order: [T], at: Int, bound: T) {
+proof fn sorted_weights<T: Ordered>(in_order: [T], at: Int, bound: T) {
   require in_order.sorted((a, b) => a < b), 0 <= at < in_order.size
-  claim (in_order[at] < bound) == (at < count_below(in_order, bound))
-  claim (in_order[at] <= bound) == (at < count_through(in_order, bound))
+  claim (in_order[at] < bound) == (at < weight_below(in_order, bound))
+  claim (in_order[at] <= bound) == (at < weight_through(in_order, bound))
 }

@@ -17,6 +17,7 @@ pub fn Rank.is_valid(self) -> Bool {
 }
 
 // Returns the rank's index in a sorted list of `count` items, or none if it has no such rank.
+// For a stream with weights, that list has every copy, so `count` is the total weight.
 pub fn Rank.position(self, count: Size) -> Size? {
   claim if result is some(at) { at < count and @is_at(at, count) }
   claim (result is none)

@@ -171,8 +171,8 @@ pub spec fn Finder.stored(self) -> [T] {
 pub spec fn are_true<T: Ordered + Owned>(known: [Progress<T>], ranks: [Rank], items: [T]) -> Bool {
   known.size == ranks.size and every i, rank in ranks {
     rank.is_valid()
-      and Size.of(items.size) is some(count)
-      and rank.position(count) is some(position)
+      and Size.of(items.size) is some(weight)
+      and rank.position(weight) is some(position)
       and known[i].is_true_of(items, position)
   }
 }
@@ -352,10 +352,10 @@ pub fn Finder.end_pass(edit self) -> Outcome<T> fails Rejection {
   // `ended` is gone, its items are only moved, into samples and marks.
   prove @stored().size + (3 + 2) * @ranks.size <= @memory_limit
   var ended = replace(edit @pass, @new_pass())
-  count = ended.count()
+  item_count = ended.item_count()
   weight = ended.weight
-  if @count is some(expected) and count != expected {
-    fail :wrong_count(CountMismatch { expected, found: count })
+  if @count is some(expected) and item_count != expected {
+    fail :wrong_count(CountMismatch { expected, found: item_count })
   }
 
   if @total_weight is some(expected) and weight != expected { fail :items_changed }
@@ -365,7 +365,7 @@ pub fn Finder.end_pass(edit self) -> Outcome<T> fails Rejection {
   if @count is not none and ended_checksum != @checksum { fail :items_changed }
 
   samples = ended.take_samples()
-  @progress = advance(@ranks, @progress, ended, fed_count: count)
+  @progress = advance(@ranks, @progress, ended, item_count)
   @held_in_progress = @progress.sum(known => if known is :open(_) { 2 } else { 1 })
 
   // Each rank has two bounds and a pivot. There's room for three more copies a rank, which are
@@ -376,7 +376,7 @@ pub fn Finder.end_pass(edit self) -> Outcome<T> fails Rejection {
   // Every stretch of the next pass can have the least summary, and a sample.
   prove summary_memory(@ranks, @memory_limit) >= 5 * (@pivots.size + 2 * @progress.size + 1)
   @passes = count_up(@passes, 1)
-  @count = count
+  @count = item_count
   @total_weight = weight
   @checksum = ended_checksum
   @fingerprints = proof_only(fingerprints)
@@ -412,7 +412,7 @@ fn advance<T: Ordered + Owned + Copy>(
   ranks: [Rank],
   earlier: [Progress<T>],
   take ended: Pass<T>,
-  fed_count: Size,
+  item_count: Size,
 ) -> List<Progress<T>> fails Rejection {
   require earlier.size == ranks.size or (earlier.is_empty() and ended.summarizes_all())
   claim never panics
@@ -436,8 +436,7 @@ fn advance<T: Ordered + Owned + Copy>(
     fail :items_changed
   }
 
-  count = ended.weight  // Ranks are taken among the copies.
-  item_count: Size? = if fed_count == count { none } else { fed_count }
+  weight = ended.weight  // Ranks are taken among the copies.
   spec whole = ended
   spec items = ended.items
   spec is_first = ended.summarizes_all()
@@ -449,8 +448,12 @@ fn advance<T: Ordered + Owned + Copy>(
       are_true(earlier[..i], ranks[..i], items)
     }
 
-    position =
-      rank.position(count) else fail :too_few_items(MissingRank { rank, count, item_count })
+    position = rank.position(weight) else fail :too_few_items(MissingRank {
+      rank,
+      count: weight,
+      item_count: if item_count == weight { none } else { item_count },
+    })
+
     found = locate(marks, position)
     if earlier.get(i) is some(before) {
       // The same items would have put the rank in a stretch that has a summary, or on a fence.
@@ -463,7 +466,7 @@ fn advance<T: Ordered + Owned + Copy>(
     }
 
     // A first pass marks its least and greatest items exactly, so every rank is found.
-    prove if is_first { pins(marks, position, (0, count)) and found is not none }
+    prove if is_first { pins(marks, position, (0, weight)) and found is not none }
     known.push(found else never)
   }
 

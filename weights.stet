@@ -8,11 +8,11 @@ pub data Weighted<T: Owned> { item: T, weight: Weight }
 
 // The rest is only for proofs.
 
-pub spec fn copies_of<T: Owned>(item: T, count: Int) -> [T] {
-  claim result.size == max(count, 0)
+pub spec fn copies_of<T: Owned>(item: T, weight: Int) -> [T] {
+  claim result.size == max(weight, 0)
   claim every one in result { identical(one, item) }
 
-  if count <= 0 { [] } else { copies_of(item, count - 1) + [item] }
+  if weight <= 0 { [] } else { copies_of(item, weight - 1) + [item] }
 }
 
 pub spec fn written_out<T: Owned>(entries: [Weighted<T>]) -> [T] {

@@ -68,7 +68,7 @@ proof fn pins_stretch<T: Ordered + Owned + Copy>(
 ) {
   require 0 <= at <= pass.fences.size, before.is_prefix_of(marks)
 
-  spec start = count_before(pass.items, pass.fences, at)
+  spec start = weight_before(pass.items, pass.fences, at)
   spec end = start + pass.stretches[at].weight()
 
   require pins_all(before, pass, start)
@@ -76,7 +76,7 @@ proof fn pins_stretch<T: Ordered + Owned + Copy>(
 
   claim pins_all(marks, pass, end)
 
-  stretch_counts(pass.items, pass.fences, at)
+  stretch_weights(pass.items, pass.fences, at)
   prove every known: Progress<T>, position: Size {
     if start <= position < end and pass.watches(known) and known.is_true_of(pass.items, position) {
       pass.stretches[at] is :open(_, _)
@@ -98,48 +98,48 @@ proof fn fence_is_outside<T: Ordered>(items: [T], fences: [T], at: Int, fence: T
   claim if fences.has(fence) {
     (at > 0
         and fence <= fences[at - 1]
-        and count_through(items, fence) <= count_before(items, fences, at))
+        and weight_through(items, fence) <= weight_before(items, fences, at))
       or (at < fences.size
         and fences[at] <= fence
-        and count_below(items, fences[at]) <= count_below(items, fence))
+        and weight_below(items, fences[at]) <= weight_below(items, fence))
   }
 }
 
 proof fn pins_fence<T: Ordered + Owned + Copy>(before: [Mark<T>], fence: Mark<T>, pass: Pass<T>) {
-  require fence.earliest == fence.latest == count_below(pass.items, fence.item)
-  require fence.earliest + fence.copies == count_through(pass.items, fence.item)
+  require fence.earliest == fence.latest == weight_below(pass.items, fence.item)
+  require fence.earliest + fence.copies == weight_through(pass.items, fence.item)
   require pins_all(before, pass, fence.earliest)
   claim pins_all(before + [fence], pass, fence.earliest + fence.copies)
 }
 
-// How many items are below the stretch at `at`.
-spec fn count_before<T: Ordered>(items: [T], fences: [T], at: Int) -> Int {
+// The weight that's below the stretch at `at`.
+spec fn weight_before<T: Ordered>(items: [T], fences: [T], at: Int) -> Int {
   if at <= 0 {
     0
   } else if at <= fences.size {
-    count_through(items, fences[at - 1])
+    weight_through(items, fences[at - 1])
   } else {
     items.size
   }
 }
 
-// A count within a stretch becomes one within the stream by adding what's below the stretch.
-proof fn stretch_counts<T: Ordered>(items: [T], fences: [T], at: Int) {
+// A position within a stretch becomes one within the stream by adding what's below the stretch.
+proof fn stretch_weights<T: Ordered>(items: [T], fences: [T], at: Int) {
   require ascends(fences), 0 <= at <= fences.size
 
   spec inside = in_stretch(items, fences, at)
-  spec before = count_before(items, fences, at)
+  spec before = weight_before(items, fences, at)
   claim every item: T {
     if inside.has(item) {
-      count_below(items, item) == before + count_below(inside, item)
-        and count_through(items, item) == before + count_through(inside, item)
+      weight_below(items, item) == before + weight_below(inside, item)
+        and weight_through(items, item) == before + weight_through(inside, item)
     }
   }
 
   claim if at == fences.size { items.size == before + inside.size }
   claim if at < fences.size {
-    count_below(items, fences[at]) == before + inside.size
-      and count_through(items, fences[at])
+    weight_below(items, fences[at]) == before + inside.size
+      and weight_through(items, fences[at])
         == before + inside.size + items.count(item => item == fences[at])
   }
 }

@@ -10,8 +10,8 @@ tmp/demo tmp/amounts.txt 500 > tmp/demo.out
 cat tmp/demo.out
 test "$(tail -n 3 tmp/demo.out | sed 's/.* is //')" = "$expected"
 
-# Given the arguments from $3 on, the demo has to exit with $1 and have $2 in its message. It mustn't
-# print anything else, or say that the file changed.
+# Given the arguments from $3 on, the demo has to exit with $1 and have $2 in its message. It
+# mustn't print anything else, or say that the file changed.
 check_fails() {
   expected_status=$1 message=$2
   shift 2
