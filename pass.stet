@@ -17,6 +17,7 @@ import random
 import ./checksum { Checksum, Fingerprint, checksum_grows }
 import ./marks { Mark, are_in_sequence, spans, weight_below, weight_through }
 import ./progress { Progress, is_exact, pins }
+import ./room { Room }
 import ./summary { Capacity, Summary, least_capacity }
 import ./weights { copies_of }
 
@@ -37,11 +38,7 @@ pub type Pass<T: Ordered + Owned + Copy> {
   stretches: List<Stretch<T>>,
   held_in_stretches: Int = 0,  // The items in their summaries and samples.
   open_count: Size,
-  // Each summary's capacity grows to this as it fills. So a change that leaves it at `most_taken`
-  // or more needn't visit them.
-  capacity: Capacity,
-  most_taken: Capacity = least_capacity,  // No summary's capacity is more than this.
-  has_given_back: Bool = false,  // Whether a summary has had to give up room that it had taken.
+  room: Room,
   rng: random.Rng,
   pub readonly weight: Size = 0,
   // These two are only for the items that were given a weight, so the rest add to just one total.
@@ -61,8 +58,7 @@ pub type Pass<T: Ordered + Owned + Copy> {
   claim every at, stretch in @stretches { stretch.has_seen(in_stretch(@items, @fences, at)) }
   claim @held_in_stretches == @stretches.sum(stretch => stretch.stored().size)
   claim @open_count == @stretches.count(stretch => stretch is :open(_, _))
-  claim @most_taken <= @capacity and every stretch in @stretches { stretch.fits_in(@most_taken) }
-  claim if @has_given_back { @most_taken == @capacity }
+  claim every stretch in @stretches { stretch.fits_in(@room.most_taken) }
   claim @allowance() <= Int.max_value() - 2  // So counting an item and its sample can't overflow.
 
 // Starts a pass that summarizes everything, in a `memory` of that many items.
@@ -124,54 +120,41 @@ fn Pass.fenced(take fences: List<T>, is_open: [Bool], memory: Int, seed: u64) ->
   claim every at, stretch in result.stretches { (stretch is :open(_, _)) == is_open[at] }
 
   open_count = is_open.count(open => open)
-  capacity = capacity_for(memory, open_count)
+  room = Room.new(ceiling_for(memory, open_count))
   stretches = is_open.map(open => {
     if open { Stretch<T>.open(Summary.new(least_capacity), none) } else { :closed(0) }
   })
 
   fence_weights = List.filled(fences.size, Size(0))
-  Pass { fences, fence_weights, stretches, open_count, capacity, rng: random.new(seed) }
+  Pass { fences, fence_weights, stretches, open_count, room, rng: random.new(seed) }
 }
 
-// Shares out `memory` among the summaries, as a new pass would. What's been fed still counts. But a
-// summary that no longer fits keeps less detail, and one that has had to do that gets no more room.
+// Shares out a new `memory` among the summaries, by the rule in room.stet. What's been fed still
+// counts, though a summary that no longer fits keeps less detail.
 pub fn Pass.resize(edit self, memory: Int) {
   require 5 * @stretches.size <= memory <= Int.max_value() - 2 - @fences.size
   claim identical(self, Pass {
     ..old self,
     stretches: @stretches,
     held_in_stretches: @held_in_stretches,
-    capacity: @capacity,
-    most_taken: @most_taken,
-    has_given_back: @has_given_back,
+    room: @room,
   })
 
   claim @allowance() <= memory + @fence_count()
   claim every known: Progress<T> { @watches(known) == (old self).watches(known) }
   claim @summarizes_all() == (old self).summarizes_all()
 
-  most = capacity_for(memory, @open_count)
-  if most >= @most_taken {
-    if not @has_given_back { @capacity = most }
-    return
-  }
-
-  // Giving room back visits every stretch, and moves the marks. So that it's rare however often the
-  // limit changes, the capacity falls by at least an eighth, and doesn't rise again.
-  capacity = min(most, @capacity - @capacity / 8)
+  must_shrink = @room.resize(ceiling_for(memory, @open_count))
+  if not must_shrink { return }
   for edit stretch in @stretches {
     invariant @held_in_stretches == @stretches.sum(one => one.stored().size)
 
-    if edit stretch is :open(summary, _) { @held_in_stretches -= summary.shrink_to(capacity) }
+    if edit stretch is :open(summary, _) { @held_in_stretches -= summary.shrink_to(@room.ceiling) }
   }
-
-  @capacity = capacity
-  @most_taken = capacity
-  @has_given_back = true
 }
 
-// Returns each summary's capacity. One item of an open stretch's share is for its sample.
-fn capacity_for(memory: Int, open_count: Size) -> Capacity {
+// Returns what each summary may grow to. One item of an open stretch's share is for its sample.
+fn ceiling_for(memory: Int, open_count: Size) -> Capacity {
   require memory >= 5 * open_count
   claim open_count * (result + 1) <= memory
 
@@ -228,7 +211,7 @@ pub fn Pass.held(self) -> Int {
   claim never panics
   claim result == @stored().size and result <= @allowance()
 
-  proof within_shares(@stretches, @capacity)
+  proof within_shares(@stretches, @room.ceiling)
   @fences.size + @held_in_stretches
 }
 
@@ -260,7 +243,7 @@ pub inline fn Pass.add(
   claim every known: Progress<T> { @watches(known) == (old self).watches(known) }
   claim @summarizes_all() == (old self).summarizes_all()
 
-  proof within_shares(@stretches, @capacity)
+  proof within_shares(@stretches, @room.ceiling)
   weight = given_weight else 1
   @weight = count_up(@weight, weight)
   if given_weight is not none {
@@ -286,15 +269,7 @@ pub inline fn Pass.add(
   match edit @stretches[at] {
     :closed(total) => total += weight
     :open(summary, sample) => {
-      if summary.is_full() {
-        if summary.can_grow() and summary.capacity < @capacity {
-          summary.grow()
-          @most_taken = max(@most_taken, summary.capacity)
-        } else {
-          @held_in_stretches -= summary.make_room()
-        }
-      }
-
+      @held_in_stretches -= @room.make_way(edit summary)
       summary.add(item, weight)
       @held_in_stretches += 1
       if @rng.below(summary.weight) < weight {
@@ -409,7 +384,7 @@ pub spec fn Pass.stored(self) -> [T] {
   claim result.size <= @allowance()
 
   proof stored_size(@stretches)
-  proof within_shares(@stretches, @capacity)
+  proof within_shares(@stretches, @room.ceiling)
 
   @fences + @stretches.flat_map(stretch => stretch.stored())
 }
@@ -424,7 +399,7 @@ pub spec fn Pass.fence_count(self) -> Int { @fences.size }
 pub spec fn Pass.has_fence(self, item: T) -> Bool { @fences.has(item) }
 
 // The most items that the pass can ever hold.
-pub spec fn Pass.allowance(self) -> Int { @fences.size + @open_count * (@capacity + 1) }
+pub spec fn Pass.allowance(self) -> Int { @fences.size + @open_count * (@room.ceiling + 1) }
 
 // Whether the pass has a fence on this answer, or on these bounds with summaries between them.
 pub spec fn Pass.watches(self, known: Progress<T>) -> Bool {

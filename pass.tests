@@ -66,9 +66,9 @@ test "a pass gives back at most an eighth more than it's asked to" (steps: List<
   var pass = Pass.next([between(0, 101), between(150, 251)], [], 40, 1)
   for (items, spare) in steps {
     for item in items { pass.add(item) }
-    (before, most) = (pass.capacity, 12 + Int(spare) % 32)
+    (before, most) = (pass.room.ceiling, 12 + Int(spare) % 32)
     pass.resize(2 * (most + 1))
-    expect min(most, before - before / 8) <= pass.capacity <= most
+    expect min(most, before - before / 8) <= pass.room.ceiling <= most
     expect pass.held() <= 4 + 2 * (most + 1)
   }
 }

@@ -18,6 +18,7 @@ pub type Capacity = Int where it >= least_capacity
 type Gap = Int where 0 <= it <= 2 * Size.largest()
 
 pub type Summary<T: Ordered + Owned + Copy> {
+  // The room that it has taken so far. room.stet decides when that grows or shrinks.
   pub readonly capacity: Capacity,
   pub readonly weight: Size = 0,  // That of every item that has been added.
   marks: List<Mark<T>> = [],
@@ -63,8 +64,8 @@ pub inline fn Summary.add(edit self, item: T, weight: Weight) {
   @weight += weight
 }
 
-// Whether it has never had to make room, and so has every item as it came.
-pub fn Summary.can_grow(self) -> Bool { @marks.is_empty() }
+// Whether it has ever had to make room, and so no longer has every item as it came.
+pub fn Summary.has_merged(self) -> Bool { not @marks.is_empty() }
 
 // Takes room for one more item.
 pub fn Summary.grow(edit self) {

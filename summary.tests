@@ -1,14 +1,9 @@
 import ./helpers { Order, arranged, expect_true_marks }
 
+// Adds an item without taking more room. room.tests has the summaries that grow as they fill.
 fn Summary.feed(edit self, item: T, weight: Weight) {
   if @is_full() { _ = @make_room() }
   @add(item, weight)
-}
-
-// Changes the capacity as a pass would.
-fn Summary.resize(edit self, most: Capacity) {
-  _ = @shrink_to(most)
-  while @can_grow() and @capacity < most { @grow() }
 }
 
 fn summarize(items: [Int], capacity: Capacity) -> List<Mark<Int>> {
@@ -92,12 +87,11 @@ test "the marks stay true, and the two ends exact, as the capacity changes" (
     }
 
     capacity = 4 + Int(spare) % 32
-    (before, is_unmerged) = (summary.capacity, summary.marks.is_empty())
-    fits = summary.held() <= capacity
-    summary.resize(capacity)
-    expect summary.held() <= summary.capacity <= capacity
-    expect summary.capacity >= min(capacity, before)
-    if is_unmerged and fits { expect summary.capacity == capacity }
+    before = summary.capacity
+    _ = summary.shrink_to(capacity)
+    expect summary.held() <= summary.capacity == min(capacity, before)
+    for _ in before..capacity { summary.grow() }
+    expect summary.capacity == capacity
   }
 
   marks = summary.into_marks()
@@ -106,12 +100,12 @@ test "the marks stay true, and the two ends exact, as the capacity changes" (
   expect marks.is_empty() or (is_exact(marks[0]) and is_exact(marks[marks.size - 1]))
 }
 
-test "items that just fit a new capacity are all kept" {
+test "items that just fit a lower capacity are all kept" {
   items = arranged(each(Order.all), 100)
-  (capacity, early) = each((1000, 100), (1000, 60), (60, 60))
-  var summary = Summary<Int>.new(capacity)
+  early = each(100, 60)
+  var summary = Summary<Int>.new(1000)
   for item in items[..early] { summary.feed(item, 1) }
-  summary.resize(100)
+  expect summary.shrink_to(100) == 0
   for item in items[early..] { summary.feed(item, 1) }
   marks = summary.into_marks()
   expect marks.size == 100 and marks.all(is_exact)
@@ -122,7 +116,7 @@ test "the gaps stay small when the capacity is cut partway" {
   cut_at = each(5000, 19_999)
   var summary = Summary<Int>.new(10_000)
   for at, item in arranged(order, 20_000) {
-    if at == cut_at { summary.resize(400) }
+    if at == cut_at { _ = summary.shrink_to(400) }
     summary.feed(item, 1)
   }
 
