@@ -14,11 +14,12 @@
 part proofs/pass
 
 import random
-import ./checksum { Checksum, Fingerprint, checksum_grows }
+import ./checksum { Fingerprint }
 import ./marks { Mark, are_in_sequence, spans, weight_below, weight_through }
 import ./progress { Progress, is_exact, pins }
 import ./room { Room }
 import ./summary { Capacity, Summary, least_capacity }
+import ./totals { Totals }
 import ./weights { copies_of }
 
 // A closed stretch only adds up its weight. An open one has a summary, and a sample.
@@ -40,18 +41,11 @@ pub type Pass<T: Ordered + Owned + Copy> {
   open_count: Size,
   room: Room,
   rng: random.Rng,
-  pub readonly weight: Size = 0,
-  // These two are only for the items that were given a weight, so the rest add to just one total.
-  pub readonly given_weight: Size = 0,
-  given_item_count: Size = 0,
-  pub readonly checksum: Checksum = Checksum.new(),
+  pub readonly totals: Totals = Totals.new(),
   // Each item, as many times as it weighs.
   pub readonly items: ProofOnly<List<T>> = proof_only([]),
-  pub readonly fingerprints: ProofOnly<List<Fingerprint?>> = proof_only([]),
 }
-  claim @weight == @items.size and @given_weight <= @weight
-  claim @fingerprints.size == @weight - @given_weight + @given_item_count
-  claim @checksum.is_of(@fingerprints)
+  claim @totals.weight == @items.size
   claim @fence_weights.size == @fences.size and @stretches.size == @fences.size + 1
   claim ascends(@fences)
   claim every at, fence in @fences { @fence_weights[at] == @items.count(item => item == fence) }
@@ -177,13 +171,6 @@ pub fn Pass.summarizes_all(self) -> Bool {
   @fences.is_empty() and @stretches.first() is some(:open(_, _))
 }
 
-// Returns how many items were fed, whatever they weigh.
-pub fn Pass.item_count(self) -> Size {
-  claim result == @fingerprints.size
-
-  count_up(@weight - @given_weight, @given_item_count)
-}
-
 // Returns the exact weight of the items that are strictly between two of the fences.
 pub fn Pass.weight_between(self, low: T, high: T) -> Int {
   claim never panics
@@ -215,21 +202,8 @@ pub fn Pass.held(self) -> Int {
   @fences.size + @held_in_stretches
 }
 
-// This is the package's only panic. Counting that far takes years, even at a billion a second.
-pub fn count_up(count: Size, more: Size) -> Size {
-  if count > Size.largest() - more { panic("can't count past 2^56") }
-  count + more
-}
-
-// The claims about panics let `count_up` off, so this says how far it's sure to count.
-pub proof fn counts_far_enough(count: Size, more: Size) {
-  claim if count + more <= 1 << 56 {
-    count_up(count, more) returns _ and count_up(count, more) == count + more
-  }
-}
-
-// This is inline, as are `Summary.add` and `Batch.push`, so that an item without a weight pays
-// nothing for the items that have one.
+// Puts an item on its fence or in its stretch. This is inline, as are `Totals.add`, `Summary.add`
+// and `Batch.push`, so that an item without a weight pays nothing for the items that have one.
 pub inline fn Pass.add(
   edit self,
   item: T,
@@ -237,27 +211,17 @@ pub inline fn Pass.add(
   fingerprint: Fingerprint? = none,
 ) {
   claim identical(@items, old @items + copies_of(item, given_weight else 1))
-  claim @given_weight == old @given_weight + (given_weight else 0)
+  claim @totals.given_weight == old @totals.given_weight + (given_weight else 0)
   claim @allowance() == (old self).allowance() and @fence_count() == (old self).fence_count()
-  claim identical(@fingerprints, old @fingerprints + [fingerprint])
+  claim identical(@totals.fingerprints, old @totals.fingerprints + [fingerprint])
   claim every known: Progress<T> { @watches(known) == (old self).watches(known) }
   claim @summarizes_all() == (old self).summarizes_all()
 
   proof within_shares(@stretches, @room.ceiling)
+  @totals.add(given_weight, fingerprint)
   weight = given_weight else 1
-  @weight = count_up(@weight, weight)
-  if given_weight is not none {
-    @given_weight += weight
-    @given_item_count = count_up(@given_item_count, 1)
-  }
-
   proof copies_land_together(@items, @fences, item, weight)
   @items = proof_only(@items + copies_of(item, weight))
-
-  proof checksum_grows(@checksum, @fingerprints, fingerprint)
-  @fingerprints = proof_only(@fingerprints + [fingerprint])
-  if fingerprint is some(given) { @checksum = @checksum.plus(given) }
-
   if weight == 0 { return }
 
   at = place(@fences, item)
@@ -272,6 +236,8 @@ pub inline fn Pass.add(
       @held_in_stretches -= @room.make_way(edit summary)
       summary.add(item, weight)
       @held_in_stretches += 1
+
+      // The item becomes the sample with a chance that's its share of the stretch's weight so far.
       if @rng.below(summary.weight) < weight {
         if sample is none { @held_in_stretches += 1 }
         sample = item
@@ -376,7 +342,7 @@ fn append_shifted<T: Owned + Copy>(
 
 // The claims above are written in terms of these definitions, which are never compiled.
 
-pub spec fn Pass.is_empty(self) -> Bool { @fingerprints.size == 0 and @weight == 0 }
+pub spec fn Pass.is_empty(self) -> Bool { @totals.fingerprints.size == 0 and @totals.weight == 0 }
 
 // The items that are in memory.
 pub spec fn Pass.stored(self) -> [T] {

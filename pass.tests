@@ -2,7 +2,7 @@ import ./helpers { Order, arranged, between, expect_true_marks }
 
 fn marks_after(take pass: Pass<Int>, items: [Int]) -> List<Mark<Int>> {
   for item in items { pass.add(item) }
-  expect pass.item_count() == items.size
+  expect pass.totals.item_count() == items.size
   pass.into_marks()
 }
 

@@ -13,9 +13,10 @@ pub module
 // claims, since every importer would then have to prove the guards for its own type of item.
 
 import ./checksum { Checksum, checksums_compare, differ_in_one }
-import ./pass { Pass, choose_pivots, count_up }
+import ./pass { Pass, choose_pivots }
 import ./progress { earlier_still_holds, locate, pinned_rank_advances, pins, stored_bounds }
 import ./ranks
+import ./totals { count_up }
 import ./weights { copies_of }
 
 // One of :smallest(n), :largest(n), :low_median, :high_median and :quantile(part, whole).
@@ -122,7 +123,7 @@ pub type Finder<T: Ordered + Owned + Copy> {
     every rank in @ranks { rank.position(total) is not none }
   }
 
-  claim @pass.given_weight <= max_given_weight
+  claim @pass.totals.given_weight <= max_given_weight
   claim @progress.size == if @count is none { 0 } else { @ranks.size }
   claim @held_in_progress == @progress.sum(known => if known is :open(_) { 2 } else { 1 })
   claim @memory_limit >= min_memory_per_rank * max(@ranks.size, 1)
@@ -138,10 +139,10 @@ pub type Finder<T: Ordered + Owned + Copy> {
 pub spec fn Finder.fed(self) -> [T] { @pass.items }
 
 // How many items that pass has had, whatever they weigh.
-pub spec fn Finder.fed_count(self) -> Int { @pass.fingerprints.size }
+pub spec fn Finder.fed_count(self) -> Int { @pass.totals.fingerprints.size }
 
 // The total of the weights that were given in that pass.
-pub spec fn Finder.given_weight(self) -> Int { @pass.given_weight }
+pub spec fn Finder.given_weight(self) -> Int { @pass.totals.given_weight }
 
 // Whether that pass has had nothing yet.
 pub spec fn Finder.is_between_passes(self) -> Bool {
@@ -152,7 +153,7 @@ pub spec fn Finder.is_between_passes(self) -> Bool {
 pub spec fn Finder.fed_fingerprints(self) -> [Fingerprint?] {
   claim result.size == @fed_count()
 
-  @pass.fingerprints
+  @pass.totals.fingerprints
 }
 
 // The same, for the last pass that was accepted.
@@ -289,7 +290,7 @@ pub fn Finder.add_weighted(edit self, item: T, weight: Int, fingerprint: Fingerp
 
   if item != item { fail Unordered {} }
   if weight < 0 { fail WeightError.negative_weight }
-  if weight > max_given_weight - @pass.given_weight { fail WeightError.too_much_weight }
+  if weight > max_given_weight - @pass.totals.given_weight { fail WeightError.too_much_weight }
   @pass.add(item, Size(weight), fingerprint)
 
   // There was room for a new sample beside the one that it replaced.
@@ -310,7 +311,7 @@ pub fn Finder.end_pass(edit self) -> Outcome<T> fails Rejection {
 
   // A first pass only has to weigh enough. A replay has to agree with what's known.
   claim match old @count {
-    none => succeeds == every rank in @ranks { rank.position(old @pass.weight) is not none }
+    none => succeeds == every rank in @ranks { rank.position(old @pass.totals.weight) is not none }
     some(expected) => if fed_count != expected {
       fails :wrong_count(_)
     } else if old @total_weight != items.size or not are_true(old @progress, @ranks, items) {
@@ -352,15 +353,15 @@ pub fn Finder.end_pass(edit self) -> Outcome<T> fails Rejection {
   // `ended` is gone, its items are only moved, into samples and marks.
   prove @stored().size + (3 + 2) * @ranks.size <= @memory_limit
   var ended = replace(edit @pass, @new_pass())
-  item_count = ended.item_count()
-  weight = ended.weight
+  item_count = ended.totals.item_count()
+  weight = ended.totals.weight
   if @count is some(expected) and item_count != expected {
     fail :wrong_count(CountMismatch { expected, found: item_count })
   }
 
   if @total_weight is some(expected) and weight != expected { fail :items_changed }
 
-  ended_checksum = ended.checksum
+  ended_checksum = ended.totals.checksum
   proof checksums_compare(@checksum, earlier_fingerprints, ended_checksum, fingerprints)
   if @count is not none and ended_checksum != @checksum { fail :items_changed }
 
@@ -416,7 +417,7 @@ fn advance<T: Ordered + Owned + Copy>(
 ) -> List<Progress<T>> fails Rejection {
   require earlier.size == ranks.size or (earlier.is_empty() and ended.summarizes_all())
   claim never panics
-  spec has_ranks = every rank in ranks { rank.position(old ended.weight) is not none }
+  spec has_ranks = every rank in ranks { rank.position(old ended.totals.weight) is not none }
   claim if earlier.size == ranks.size and every known in earlier { (old ended).watches(known) } {
     succeeds == are_true(earlier, ranks, old ended.items)
   }
@@ -436,7 +437,7 @@ fn advance<T: Ordered + Owned + Copy>(
     fail :items_changed
   }
 
-  weight = ended.weight  // Ranks are taken among the copies.
+  weight = ended.totals.weight  // Ranks are taken among the copies.
   spec whole = ended
   spec items = ended.items
   spec is_first = ended.summarizes_all()
