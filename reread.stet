@@ -16,7 +16,7 @@ import ./checksum { Checksum, checksums_compare, differ_in_one }
 import ./pass { Pass, choose_pivots }
 import ./progress { earlier_still_holds, locate, pinned_rank_advances, pins, stored_bounds }
 import ./ranks
-import ./totals { count_up }
+import ./totals { Totals, count_up }
 import ./weights { copies_of }
 
 // One of :smallest(n), :largest(n), :low_median, :high_median and :quantile(part, whole).
@@ -53,7 +53,7 @@ pub data Unordered {}
 // A weight is below 0, or would take the weights given in this pass past `max_given_weight`.
 pub type WeightError = negative_weight | too_much_weight
 
-// Why a pass was thrown away.
+// Why a pass was thrown away. `judge_first_pass` and `judge_replay` have every reason, in order.
 pub type Rejection =
   | too_few_items(MissingRank)
   | wrong_count(CountMismatch)
@@ -353,20 +353,13 @@ pub fn Finder.end_pass(edit self) -> Outcome<T> fails Rejection {
   // `ended` is gone, its items are only moved, into samples and marks.
   prove @stored().size + (3 + 2) * @ranks.size <= @memory_limit
   var ended = replace(edit @pass, @new_pass())
-  item_count = ended.totals.item_count()
-  weight = ended.totals.weight
-  if @count is some(expected) and item_count != expected {
-    fail :wrong_count(CountMismatch { expected, found: item_count })
+  totals = ended.totals
+  samples = ended.take_samples()
+  @progress = match @count {
+    none => judge_first_pass(@ranks, ended)
+    some(first_count) => @judge_replay(ended, first_count)
   }
 
-  if @total_weight is some(expected) and weight != expected { fail :items_changed }
-
-  ended_checksum = ended.totals.checksum
-  proof checksums_compare(@checksum, earlier_fingerprints, ended_checksum, fingerprints)
-  if @count is not none and ended_checksum != @checksum { fail :items_changed }
-
-  samples = ended.take_samples()
-  @progress = advance(@ranks, @progress, ended, item_count)
   @held_in_progress = @progress.sum(known => if known is :open(_) { 2 } else { 1 })
 
   // Each rank has two bounds and a pivot. There's room for three more copies a rank, which are
@@ -377,9 +370,9 @@ pub fn Finder.end_pass(edit self) -> Outcome<T> fails Rejection {
   // Every stretch of the next pass can have the least summary, and a sample.
   prove summary_memory(@ranks, @memory_limit) >= 5 * (@pivots.size + 2 * @progress.size + 1)
   @passes = count_up(@passes, 1)
-  @count = item_count
-  @total_weight = weight
-  @checksum = ended_checksum
+  @count = totals.item_count()
+  @total_weight = totals.weight
+  @checksum = totals.checksum
   @fingerprints = proof_only(fingerprints)
   @pass = Pass.next(@progress, @pivots, summary_memory(@ranks, @memory_limit), u64(@passes))
 
@@ -408,68 +401,139 @@ fn Finder.new_pass(self) -> Pass<T> {
   Pass.next(@progress, @pivots, memory, u64(@passes))
 }
 
-// Returns what a pass shows about each rank. `earlier` is empty if it's the first pass.
-fn advance<T: Ordered + Owned + Copy>(
+// Returns what a first pass shows about each rank. It's only rejected if it doesn't have them all.
+fn judge_first_pass<T: Ordered + Owned + Copy>(
   ranks: [Rank],
-  earlier: [Progress<T>],
   take ended: Pass<T>,
-  item_count: Size,
 ) -> List<Progress<T>> fails Rejection {
-  require earlier.size == ranks.size or (earlier.is_empty() and ended.summarizes_all())
-  claim never panics
-  spec has_ranks = every rank in ranks { rank.position(old ended.totals.weight) is not none }
-  claim if earlier.size == ranks.size and every known in earlier { (old ended).watches(known) } {
-    succeeds == are_true(earlier, ranks, old ended.items)
-  }
-
-  claim if earlier.is_empty() { succeeds == has_ranks }
-  claim if fails and has_ranks { fails :items_changed }
-
+  require ended.summarizes_all()
+  claim never panics except [count_up]
+  claim succeeds == has_ranks(old ended.totals.weight, ranks)
   claim if succeeds { are_true(result, ranks, old ended.items) }
-  claim if succeeds {
-    every i, before in earlier { result[i].follows(before) }
+
+  if ranks.first_where(rank => rank.position(ended.totals.weight) is none) is some(rank) {
+    fail :too_few_items(missing_rank(rank, ended.totals))
   }
 
-  // A rank that's still inside its bracket says nothing of how much else is.
-  if earlier.any(
-    known => known is :open(b) and ended.weight_between(b.low, b.high) > b.candidates
-  ) {
-    fail :items_changed
+  locate_all(ranks, ended) else never
+}
+
+fn missing_rank(rank: Rank, totals: Totals) -> MissingRank {
+  (item_count, weight) = (totals.item_count(), totals.weight)
+  MissingRank {
+    rank,
+    count: weight,
+    item_count: if item_count == weight { none } else { item_count },
+  }
+}
+
+// Returns what a replay shows about each rank, unless it fails one of these checks.
+fn Finder.judge_replay(self, take ended: Pass<T>, first_count: Size) -> List<Progress<T>>
+    fails Rejection {
+  claim never panics except [count_up]
+  spec items = old ended.items
+  spec fingerprints = old ended.totals.fingerprints
+  spec weight = old ended.totals.weight
+  spec is_replay = @count == first_count and every known in @progress { (old ended).watches(known) }
+  claim if is_replay {
+    if fingerprints.size != first_count {
+      fails :wrong_count(_)
+    } else if @total_weight != items.size
+        or differ_in_one(@fingerprints, fingerprints)
+        or not are_true(@progress, @ranks, items) {
+      fails :items_changed
+    } else if is_permutation(fingerprints, @fingerprints) {
+      succeeds
+    }
+  }
+
+  claim if succeeds {
+    are_true(result, @ranks, items) and all_follow(result, @progress)
+  }
+
+  proof checksums_compare(@checksum, @fingerprints, ended.totals.checksum, fingerprints)
+
+  // It has to have the same number of items, total weight and fingerprints as the first pass.
+  item_count = ended.totals.item_count()
+  if item_count != first_count {
+    fail :wrong_count(CountMismatch { expected: first_count, found: item_count })
+  }
+
+  if @total_weight != ended.totals.weight { fail :items_changed }
+  if @checksum != ended.totals.checksum { fail :items_changed }
+
+  // No bracket may hold more than its candidates.
+  if @progress.any(known => is_overfull(known, ended)) { fail :items_changed }
+
+  // Each rank has to be where the pass was watching for it, on its answer or inside its bracket.
+  found = locate_all(@ranks, ended) else fail :items_changed
+  if not all_follow(found, @progress) { fail :items_changed }
+
+  prove every i, before in @progress {
+    if is_replay and @ranks[i].position(weight) is some(at) { before.is_true_of(items, at) }
+  } by {
+    if @ranks[i].position(weight) is some(at) { earlier_still_holds(found[i], before, items, at) }
+  }
+
+  found
+}
+
+fn is_overfull<T: Ordered + Owned + Copy>(known: Progress<T>, ended: Pass<T>) -> Bool {
+  known is :open(bracket) and ended.weight_between(bracket.low, bracket.high) > bracket.candidates
+}
+
+fn all_follow<T: Ordered + Owned>(found: [Progress<T>], earlier: [Progress<T>]) -> Bool {
+  found.size == earlier.size and every i, before in earlier { found[i].follows(before) }
+}
+
+// Returns what a pass shows about each rank. It's none if the pass doesn't have one of them, or
+// has it where nothing was summarized.
+fn locate_all<T: Ordered + Owned + Copy>(ranks: [Rank], take ended: Pass<T>) -> List<Progress<T>>? {
+  claim never panics
+  spec whole = old ended
+  claim if result is some(found) { are_true(found, ranks, whole.items) }
+  claim if whole.summarizes_all() and has_ranks(whole.totals.weight, ranks) { result is not none }
+  claim every earlier: List<Progress<T>> {
+    if are_true(earlier, ranks, whole.items) and every known in earlier { whole.watches(known) } {
+      result is some(found) and every i, before in earlier { found[i].follows(before) }
+    }
   }
 
   weight = ended.totals.weight  // Ranks are taken among the copies.
-  spec whole = ended
-  spec items = ended.items
-  spec is_first = ended.summarizes_all()
   marks = ended.into_marks()
-  var known = List<Progress<T>>()
+  var found = List<Progress<T>>()
   for i, rank in ranks {
-    invariant are_true(known, ranks[..i], items)
-    invariant if earlier.size == ranks.size and every before in earlier { whole.watches(before) } {
-      are_true(earlier[..i], ranks[..i], items)
-    }
-
-    position = rank.position(weight) else fail :too_few_items(MissingRank {
-      rank,
-      count: weight,
-      item_count: if item_count == weight { none } else { item_count },
-    })
-
-    found = locate(marks, position)
-    if earlier.get(i) is some(before) {
-      // The same items would have put the rank in a stretch that has a summary, or on a fence.
-      proof pinned_rank_advances(marks, position, items, before)
-      now = found else fail :items_changed
-      if not now.follows(before) { fail :items_changed }
-      prove if whole.watches(before) { before.is_true_of(items, position) } by {
-        earlier_still_holds(now, before, items, position)
+    invariant are_true(found, ranks[..i], whole.items)
+    invariant every done in 0..i {
+      every before: Progress<T> {
+        if ranks[done].position(weight) is some(at)
+            and whole.watches(before)
+            and before.is_true_of(whole.items, at) {
+          found[done].follows(before)
+        }
       }
     }
 
-    // A first pass marks its least and greatest items exactly, so every rank is found.
-    prove if is_first { pins(marks, position, (0, weight)) and found is not none }
-    known.push(found else never)
+    position = try rank.position(weight)
+
+    // A first pass marks its least and greatest items exactly, and a replay does so for each
+    // stretch that it watches.
+    prove if whole.summarizes_all() { pins(marks, position, (0, weight)) }
+    prove every before: Progress<T> {
+      if whole.watches(before) and before.is_true_of(whole.items, position) {
+        locate(marks, position) is some(now) and now.follows(before)
+      }
+    } by {
+      pinned_rank_advances(marks, position, whole.items, before)
+    }
+
+    found.push(try locate(marks, position))
   }
 
-  known
+  found
+}
+
+// Whether a stream of this `weight` has all of the `ranks`.
+spec fn has_ranks(weight: Size, ranks: [Rank]) -> Bool {
+  every rank in ranks { rank.position(weight) is not none }
 }
