@@ -22,6 +22,9 @@ import ./summary { Capacity, Summary, least_capacity }
 import ./totals { Totals }
 import ./weights { copies_of }
 
+// The least memory that an open stretch needs, for its summary and its sample.
+pub const least_share = least_capacity + 1
+
 // A closed stretch only adds up its weight. An open one has a summary, and a sample.
 type Stretch<T: Ordered + Owned + Copy> = closed(Size) | open(Summary<T>, T?)
 
@@ -107,7 +110,7 @@ pub inline fn Pass.next(known: [Progress<T>], pivots: [T], memory: Int, seed: u6
 fn Pass.fenced(take fences: List<T>, is_open: [Bool], memory: Int, seed: u64) -> Pass<T> {
   require every i in 1..fences.size { fences[i - 1] < fences[i] }
   require is_open.size == fences.size + 1
-  require memory >= 5 * is_open.count(open => open)  // That's the least Capacity, and a sample.
+  require memory >= least_share * is_open.count(open => open)
   require memory <= Int.max_value() - 2 - fences.size
   claim result.is_empty() and result.allowance() <= max(memory, 0) + old fences.size
   claim identical(result.fences, old fences) and result.stored().size == old fences.size
@@ -126,7 +129,7 @@ fn Pass.fenced(take fences: List<T>, is_open: [Bool], memory: Int, seed: u64) ->
 // Shares out a new `memory` among the summaries, by the rule in room.stet. What's been fed still
 // counts, though a summary that no longer fits keeps less detail.
 pub fn Pass.resize(edit self, memory: Int) {
-  require 5 * @stretches.size <= memory <= Int.max_value() - 2 - @fences.size
+  require least_share * @stretches.size <= memory <= Int.max_value() - 2 - @fences.size
   claim identical(self, Pass {
     ..old self,
     stretches: @stretches,
@@ -149,7 +152,7 @@ pub fn Pass.resize(edit self, memory: Int) {
 
 // Returns what each summary may grow to. One item of an open stretch's share is for its sample.
 fn ceiling_for(memory: Int, open_count: Size) -> Capacity {
-  require memory >= 5 * open_count
+  require memory >= least_share * open_count
   claim open_count * (result + 1) <= memory
 
   if open_count == 0 { return least_capacity }  // There's no summary to use it.

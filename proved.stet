@@ -118,7 +118,7 @@ pub fn ask_progress<T: Ordered + Owned>(now: Progress<T>, earlier: Progress<T>) 
 }
 
 // The README's loop. Given ranks that exist, weights that are allowed and the least memory or more,
-// it always ends, and with the answers of a full sort.
+// it always ends, and with the answers of a full sort. A search for no ranks needs the room of one.
 pub fn search<T: Ordered + Owned + Copy>(
   ranks: [Rank],
   memory_limit: Int,

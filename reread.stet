@@ -12,8 +12,10 @@ pub module
 // Each call claims that it ends and doesn't panic. A `must` line can't take the place of those
 // claims, since every importer would then have to prove the guards for its own type of item.
 
+import ./budget { budgeted_ranks, summary_memory }
+import ./budget { bounds_per_rank, fences_per_rank, pivots_per_rank, spare_per_rank }
 import ./checksum { Checksum, checksums_compare, differ_in_one }
-import ./pass { Pass, choose_pivots }
+import ./pass { Pass, choose_pivots, least_share }
 import ./progress { earlier_still_holds, locate, pinned_rank_advances, pins, stored_bounds }
 import ./ranks
 import ./totals { Totals, count_up }
@@ -31,15 +33,12 @@ pub type Bracket<T: Owned> = progress.Bracket<T>
 // Any whole number that changes if its item is misread, such as the item or a hash of its row.
 pub type Fingerprint = checksum.Fingerprint
 
-// The least memory limit is this many items for each rank.
+// The least memory limit is this many items for each rank, and a search for none needs as much as
+// one for a single rank. budget.stet says why.
 pub const min_memory_per_rank = 32
 
 // The weights that are given in one pass may total this much.
 pub const max_given_weight = 10_000_000_000_000_000
-
-// Summaries get the memory that's left after this. When a pass ends, a rank has two bounds and a
-// pivot, both old and new, and three fences each in that pass and the next.
-const reserved_per_rank = 12
 
 // Both cases have an entry for each rank, in the order that the ranks were named.
 pub type Outcome<T: Owned> = done(List<T>) | read_again(List<Progress<T>>)
@@ -126,14 +125,16 @@ pub type Finder<T: Ordered + Owned + Copy> {
   claim @pass.totals.given_weight <= max_given_weight
   claim @progress.size == if @count is none { 0 } else { @ranks.size }
   claim @held_in_progress == @progress.sum(known => if known is :open(_) { 2 } else { 1 })
-  claim @memory_limit >= min_memory_per_rank * max(@ranks.size, 1)
   claim every known in @progress { @pass.watches(known) }
   claim @count is not none or @pass.summarizes_all()
-  claim @pivots.size <= @ranks.size
-  claim @pass.fence_count() <= 3 * @ranks.size
   claim @checksum.is_of(@fingerprints)
-  // Even a full pass leaves room for the bounds and pivots, and for the copies that a call makes.
-  claim @pass.allowance() + 9 * max(@ranks.size, 1) <= @memory_limit
+
+  // These are the budget, in which a search for no ranks counts as one for a single rank. Even a
+  // full pass leaves room for the bounds and pivots, and for the copies that a call makes.
+  claim @memory_limit >= min_memory_per_rank * max(@ranks.size, 1)
+  claim @pivots.size <= pivots_per_rank * @ranks.size
+  claim @pass.fence_count() <= fences_per_rank * @ranks.size
+  claim @pass.allowance() + spare_per_rank * max(@ranks.size, 1) <= @memory_limit
 
 // The items of the pass that's under way, each written out as many times as it weighs.
 pub spec fn Finder.fed(self) -> [T] { @pass.items }
@@ -161,7 +162,7 @@ pub spec fn Finder.accepted_fingerprints(self) -> [Fingerprint?] { @fingerprints
 
 // The items that are in memory, with an entry for each copy.
 pub spec fn Finder.stored(self) -> [T] {
-  claim result.size <= @pass.allowance() + 3 * @ranks.size
+  claim result.size <= @pass.allowance() + (bounds_per_rank + pivots_per_rank) * @ranks.size
 
   proof stored_bounds(@progress)
 
@@ -182,7 +183,8 @@ pub spec fn are_true<T: Ordered + Owned>(known: [Progress<T>], ranks: [Rank], it
 pub fn Finder.new(ranks: [Rank], memory_limit: Int) -> Finder<T> fails SetupError {
   claim terminates
   claim never panics
-  claim succeeds == (ranks.all(rank => rank.is_valid()) and memory_limit >= 32 * max(ranks.size, 1))
+  spec needed = 32 * max(ranks.size, 1)  // A search for no ranks needs the room of one rank.
+  claim succeeds == (ranks.all(rank => rank.is_valid()) and memory_limit >= needed)
   claim if succeeds {
     result.ranks == ranks
       and result.memory_limit == memory_limit
@@ -201,7 +203,7 @@ pub fn Finder.new(ranks: [Rank], memory_limit: Int) -> Finder<T> fails SetupErro
 pub fn Finder.set_memory_limit(edit self, memory_limit: Int) fails SetupError {
   claim terminates
   claim never panics
-  spec needed = 32 * max(old @ranks.size, 1)
+  spec needed = 32 * max(old @ranks.size, 1)  // A search for no ranks needs the room of one rank.
   claim if memory_limit >= needed {
     succeeds and @memory_limit == memory_limit
   } else {
@@ -223,13 +225,8 @@ pub fn Finder.set_memory_limit(edit self, memory_limit: Int) fails SetupError {
 }
 
 fn check_memory(ranks: [Rank], memory_limit: Int) fails SetupError {
-  needed = min_memory_per_rank * max(ranks.size, 1)
+  needed = min_memory_per_rank * budgeted_ranks(ranks)
   if memory_limit < needed { fail :too_little_memory(Shortfall { memory_limit, needed }) }
-}
-
-// A search for no ranks needs a reserve too, since a new sample is copied before the old one goes.
-fn summary_memory(ranks: [Rank], memory_limit: Int) -> Int {
-  memory_limit - reserved_per_rank * max(ranks.size, 1)
 }
 
 // Returns how many items are in memory now, bounds and answers included.
@@ -349,9 +346,9 @@ pub fn Finder.end_pass(edit self) -> Outcome<T> fails Rejection {
     }
   }
 
-  // There's room for the new pass's three fences a rank, and then for two new bounds a rank. Until
-  // `ended` is gone, its items are only moved, into samples and marks.
-  prove @stored().size + (3 + 2) * @ranks.size <= @memory_limit
+  // There's room for the new pass's fences, and then for the new bounds. Until `ended` is gone, its
+  // items are only moved, into samples and marks.
+  prove @stored().size + (fences_per_rank + bounds_per_rank) * @ranks.size <= @memory_limit
   var ended = replace(edit @pass, @new_pass())
   totals = ended.totals
   samples = ended.take_samples()
@@ -362,13 +359,16 @@ pub fn Finder.end_pass(edit self) -> Outcome<T> fails Rejection {
 
   @held_in_progress = @progress.sum(known => if known is :open(_) { 2 } else { 1 })
 
-  // Each rank has two bounds and a pivot. There's room for three more copies a rank, which are
-  // first its new pivot, and then its fences in the next pass.
-  prove @pass.stored().size + samples.size + (3 + 3) * @ranks.size <= @memory_limit
+  // Each rank has its bounds and a pivot. There's room for its fences in the next pass, which its
+  // new pivot uses first.
+  spec known_size = (bounds_per_rank + pivots_per_rank) * @ranks.size
+  prove @pass.stored().size + samples.size + known_size + fences_per_rank * @ranks.size
+    <= @memory_limit
   @pivots = choose_pivots(@progress, samples)
 
   // Every stretch of the next pass can have the least summary, and a sample.
-  prove summary_memory(@ranks, @memory_limit) >= 5 * (@pivots.size + 2 * @progress.size + 1)
+  prove summary_memory(@ranks, @memory_limit)
+    >= least_share * (@pivots.size + bounds_per_rank * @progress.size + 1)
   @passes = count_up(@passes, 1)
   @count = totals.item_count()
   @total_weight = totals.weight
@@ -377,7 +377,8 @@ pub fn Finder.end_pass(edit self) -> Outcome<T> fails Rejection {
   @pass = Pass.next(@progress, @pivots, summary_memory(@ranks, @memory_limit), u64(@passes))
 
   // There's room for the outcome's copy of each rank's bounds.
-  prove @pass.stored().size + samples.size + (3 + 2) * @ranks.size <= @memory_limit
+  prove @pass.stored().size + samples.size + known_size + bounds_per_rank * @ranks.size
+    <= @memory_limit
   if @progress.any(known => known is :open(_)) { return :read_again(@progress) }
   :done(@progress.filter_map(known => if known is :settled(item) { some(item) } else { none }))
 }
@@ -389,12 +390,12 @@ pub fn Finder.restart_pass(edit self) {
   claim identical(self, Finder { ..old self, pass: @pass }) and @is_between_passes()
 
   // There's room for the new pass's fences beside the old pass.
-  prove @stored().size + 3 * @ranks.size <= @memory_limit
+  prove @stored().size + fences_per_rank * @ranks.size <= @memory_limit
   @pass = @new_pass()
 }
 
 fn Finder.new_pass(self) -> Pass<T> {
-  claim result.is_empty() and result.stored().size <= 3 * @ranks.size
+  claim result.is_empty() and result.stored().size <= fences_per_rank * @ranks.size
 
   memory = summary_memory(@ranks, @memory_limit)
   if @count is none { return Pass.first(memory) }
