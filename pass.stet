@@ -236,7 +236,7 @@ pub inline fn Pass.add(
   match edit @stretches[at] {
     :closed(total) => total += weight
     :open(summary, sample) => {
-      @held_in_stretches -= @room.make_way(edit summary)
+      if summary.is_full() { @held_in_stretches -= @room.make_way(edit summary) }
       summary.add(item, weight)
       @held_in_stretches += 1
 

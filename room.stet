@@ -19,7 +19,7 @@ pub type Room {
 
 pub fn Room.new(ceiling: Capacity) -> Room { Room { ceiling } }
 
-// Sees that the summary has a place for one more item. Returns how many items it dropped for that.
+// Finds a full summary a place for one more item. Returns how many items it dropped for that.
 // One that has already merged its items doesn't grow again, even if the ceiling has risen since.
 pub inline fn Room.make_way<T: Ordered + Owned + Copy>(
   edit self,
@@ -30,7 +30,6 @@ pub inline fn Room.make_way<T: Ordered + Owned + Copy>(
   claim @ceiling == old @ceiling and @most_taken >= old @most_taken
   claim if old summary.capacity <= old @most_taken { summary.capacity <= @most_taken }
 
-  if not summary.is_full() { return 0 }
   if summary.has_merged() or summary.capacity >= @ceiling { return summary.make_room() }
   summary.grow()
   @most_taken = max(@most_taken, summary.capacity)

@@ -3,7 +3,7 @@ import ./helpers { Order, arranged }
 // Adds the items, and expects the summary to stay within its room.
 fn fill(edit room: Room, edit summary: Summary<Int>, items: [Int]) {
   for item in items {
-    _ = room.make_way(edit summary)
+    if summary.is_full() { _ = room.make_way(edit summary) }
     summary.add(item, 1)
     expect summary.held() <= summary.capacity <= room.most_taken <= room.ceiling
   }
