@@ -7,28 +7,23 @@ import reread { Finder, Fingerprint, Progress, Rank, WeightError }
 const ranks: List<Rank> = [:low_median, :high_median, :quantile(99, 100)]
 const blanks = ascii_set(" \t")
 
-data NotANumber { line_number: Int }
+type Fault = not_a_number | spaced_thousands | refused_weight(WeightError)
+data BadLine { line_number: Int, fault: Fault }
 
-NotANumber is Shown {
-  fn text(self) -> Text { "line {@line_number} isn't a whole number" }
-}
-
-data RefusedWeight { line_number: Int, reason: WeightError }
-
-RefusedWeight is Shown {
-  fn text(self) -> Text { "the weight on line {@line_number} is refused: {@reason}" }
-}
-
-data SpacedThousands { line_number: Int }
-
-SpacedThousands is Shown {
+BadLine is Shown {
   fn text(self) -> Text {
-    "line {@line_number} is refused: numbers can't have spaces between thousands"
+    match @fault {
+      :not_a_number => "line {@line_number} isn't a whole number"
+      :spaced_thousands =>
+        "line {@line_number} is refused: numbers can't have spaces between thousands"
+      :refused_weight(reason) => "the weight on line {@line_number} is refused: {reason}"
+    }
   }
 }
 
 // Whether a trimmed line of two numbers is like `1 050`. One like `2 500` could be meant as an item
-// and its weight, so it's let through.
+// and its weight, so it's let through. The line has already been parsed, and only digits can follow
+// the 0 that begins its second number, so the pattern needn't test the last two bytes.
 fn has_spaced_thousands(line: [u8]) -> Bool { line is [.., '0'..='9', ' ', '0', _, _] }
 
 // Returns the item and the weight of a trimmed line that has both.
@@ -50,11 +45,11 @@ fn feed_file(edit finder: Finder<Int>, path: Path) -> Bool {
     text = line.trim()
     if text.to_int() is some(item) { return finder.add(item, fingerprint_of(item, 1)) }
 
-    (item, weight) = parse_weighted(text) else fail NotANumber { line_number }
-    if has_spaced_thousands(text) { fail SpacedThousands { line_number } }
+    (item, weight) = parse_weighted(text) else fail BadLine { line_number, fault: :not_a_number }
+    if has_spaced_thousands(text) { fail BadLine { line_number, fault: :spaced_thousands } }
     has_weights = true
     finder.add_weighted(item, weight, fingerprint_of(item, weight)) catch WeightError(reason) {
-      fail RefusedWeight { line_number, reason }
+      fail BadLine { line_number, fault: :refused_weight(reason) }
     }
   })
 
