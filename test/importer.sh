@@ -17,6 +17,14 @@ stet doc me/reread -v > calls.txt
 grep -q 'pub fn Rank.position' calls.txt
 if grep 'pub fn.*require' calls.txt; then exit 1; fi
 
+# Prints README.md's first block in the language $1.
+readme_block() { sed -n "/^\`\`\`$1\$/,/^\`\`\`\$/p" "$package/README.md" | sed '1d; /^```$/,$d'; }
+
+readme_block stet > src/main.stet
+stet run src/main.stet > found.txt
+test -s found.txt
+readme_block text | diff - found.txt
+
 cat > src/main.stet <<'END'
 import fnv
 import me/reread { Finder, Fingerprint, MissingRank, Rank, SetupError, Unordered, WeightError }
